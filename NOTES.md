@@ -1,0 +1,19 @@
+# Notes
+
+## Open questions about the spec
+- **Can a pinned span be shortened?** The spec pins starts, so it's taken that one can. A push that
+  comes from later in the day trims its end, if it has a minimum length.
+- **Does a move reorder the list?** The spec says that spans keep their order, so a move only
+  changes a time, and pushes whatever is in the way.
+- **Which priority gives way first?** The lowest number, which is the least important.
+- **Where does the day begin and end?** The spec gives no bounds, so times run from 0 to the largest
+  Int, and those two ends stop a push as a pin does.
+
+## Rules that must always hold
+1. My spans stay in their order, never overlap, and keep the gaps that I asked for.
+2. A pinned span never moves, and no neighbor is pushed in a direction that I didn't permit.
+3. Nothing is shortened while there's free time that the push could use.
+4. Nothing goes below its minimum, and nothing is shortened while a less important span in the same
+   push could still give.
+5. Spans beyond the point where the push is absorbed are untouched.
+6. I get exactly the change that I asked for, or else the largest one that would have fit.

@@ -1,0 +1,2 @@
+# ripple
+Inserts, moves or lengthens one span in an agenda, and pushes its neighbors aside.
