@@ -1,0 +1,43 @@
+// A span of time in an agenda, and what it takes for a list of them to be in order.
+
+// A point in time or an amount of it, in whatever unit the caller counts in. Since none is
+// negative, the difference of any two fits in an Int.
+pub type Time = Int where it >= 0
+
+pub const end_of_time = Int.max_value()
+
+pub data Span {
+  start: Time,
+  length: Time,
+  // How short it may be made. With none, it's never shortened.
+  min_length: Time? = none,
+  // The time that has to stay empty between this span and the next.
+  gap_after: Time = 0,
+  // A pinned span keeps its start.
+  is_pinned: Bool = false,
+  // Spans with a lower priority are shortened first.
+  priority: Int = 0,
+}
+  where (min_length else length) <= length, "A span can't be shorter than its minimum.",
+    gap_after <= end_of_time - start - length, "A span can't end after the largest Int."
+
+pub fn Span.end(self) -> Time { @start + @length }
+
+// The earliest that the next span may start.
+pub fn Span.gap_end(self) -> Time { @start + @length + @gap_after }
+
+// Each span starts after the one before it has ended, and its gap has passed.
+pub spec fn in_order(spans: [Span]) -> Bool {
+  every i in 1..spans.size { spans[i - 1].gap_end() <= spans[i].start }
+}
+
+// Returns the index of the first span that starts too early for the one before it.
+pub fn first_out_of_order(spans: [Span]) -> Int? {
+  claim (result is none) == in_order(spans)
+
+  for i in 1..spans.size {
+    if spans[i].start < spans[i - 1].gap_end() { return i }
+  }
+
+  none
+}
