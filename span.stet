@@ -26,6 +26,9 @@ pub fn Span.end(self) -> Time { @start + @length }
 // The earliest that the next span may start.
 pub fn Span.gap_end(self) -> Time { @start + @length + @gap_after }
 
+// How much shorter the span may be made.
+pub fn Span.spare(self) -> Time { @length - (@min_length else @length) }
+
 // Each span starts after the one before it has ended, and its gap has passed.
 pub spec fn in_order(spans: [Span]) -> Bool {
   every i in 1..spans.size { spans[i - 1].gap_end() <= spans[i].start }

@@ -1,0 +1,53 @@
+// Decides which spans give up time when free time has run out.
+
+import ./span { Span, Time }
+
+// Takes `amount` off the spans' lengths in all. The lowest priority gives all that it can before
+// the next gives any, and among equals the first in the list goes first. No start changes.
+pub fn shorten(edit spans: [Span], amount: Time) {
+  proved require amount <= spans.sum(span => span.spare())
+  claim spans.sum(span => span.length) == (old spans).sum(span => span.length) - amount
+  claim every i, span in spans { is_cut_of(span, (old spans)[i]) }
+  claim if amount == 0 { spans == old spans }
+  claim cut_by_priority(old spans, spans)
+
+  if amount == 0 { return }
+  var order = List.filled_by(spans.size, i => i), left: Time = amount
+  order.sort_by_int(i => spans[i].priority)
+  prove every i in 0..spans.size { order.has(i) }
+  prove every i in order { 0 <= i < spans.size }
+  prove every a in 0..order.size {
+    every b in a..order.size { spans[order[a]].priority <= spans[order[b]].priority }
+  }
+
+  for done, i in order {
+    invariant spans.sum(span => span.length) - left == (old spans).sum(span => span.length) - amount
+    invariant left <= spans.sum(span => span.spare())
+    invariant every j, span in spans { is_cut_of(span, (old spans)[j]) }
+    invariant left == 0 or every k in 0..done { spans[order[k]].spare() == 0 }
+    invariant cut_by_priority(old spans, spans)
+
+    cut = min(left, spans[i].spare())
+    spans[i].length -= cut
+    left -= cut
+  }
+
+  prove if left > 0 {
+    every span in spans { span.spare() == 0 }
+  }
+}
+
+// The span is the original, but for a length that may have given up some of its spare time.
+pub spec fn is_cut_of(span: Span, original: Span) -> Bool {
+  span == Span { ..original, length: span.length }
+    and original.length - original.spare() <= span.length <= original.length
+}
+
+// No span is shorter than it was while one with a lower priority has time to spare.
+pub spec fn cut_by_priority(before: [Span], after: [Span]) -> Bool {
+  after.size == before.size and every i, span in after {
+    every other in after {
+      if span.length < before[i].length and other.priority < span.priority { other.spare() == 0 }
+    }
+  }
+}
