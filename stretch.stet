@@ -1,0 +1,113 @@
+// The spans that a push can reach, and how they give way to it.
+
+import ./shorten { cut_by_priority, is_cut_of, shorten }
+import ./span { Span, Time, in_order }
+
+// Spans in the order that a push meets them, and the wall that they can't be pushed past.
+pub type Stretch { pub readonly spans: List<Span>, pub readonly wall: Time }
+  claim in_order(@spans) and every span in @spans { span.gap_end() <= @wall }
+
+pub fn Stretch.new(take spans: List<Span>, wall: Time) -> Stretch {
+  proved require in_order(spans) and every span in spans { span.gap_end() <= wall }
+
+  Stretch { spans, wall }
+}
+
+// How far a push can reach by using up the free time.
+pub fn Stretch.free_limit(self) -> Time {
+  claim result == @wall - time_taken(@spans)
+  claim @spans.is_empty() or @spans[0].start <= result
+
+  proof fits_before(@spans, @wall)
+  @wall - @spans.sum(span => span.length + span.gap_after)
+}
+
+// How much further it can reach by shortening the spans.
+pub fn Stretch.spare(self) -> Time {
+  claim result <= time_taken(@spans)
+
+  @spans.sum(span => span.spare())
+}
+
+// How far a push can reach at all.
+pub fn Stretch.limit(self) -> Time { @free_limit() + @spare() }
+
+// Returns the spans as they have to be for the first to start no earlier than `edge`.
+pub fn Stretch.pushed_to(self, edge: Time) -> List<Span> {
+  proved require edge <= @limit()
+  claim gave_way(@spans, result, edge, @wall) and cut_by_priority(@spans, result)
+  claim if edge <= @free_limit() {
+    every i, span in result { span.length == @spans[i].length }
+  }
+
+  claim if edge >= @free_limit() { is_packed(result, edge, @wall) }
+
+  var spans = copy @spans, frontier = edge
+  shorten(edit spans, max(edge - @free_limit(), 0))
+  spec cut = spans
+  spec is_full = edge >= @free_limit()
+  proof fits_before(@spans, @wall)
+  proof cuts_take_less(@spans, cut)
+  prove edge + time_taken(cut) <= @wall
+  prove if is_full { edge + time_taken(cut) == @wall }
+  for at, edit span in spans {
+    invariant frontier == frontier_at(spans, at, edge)
+    invariant every i in at..spans.size { spans[i] == cut[i] }
+    invariant every i in 0..at { spans[i] == Span { ..cut[i], start: spans[i].start } }
+    invariant every i in 0..at {
+      spans[i].start == max(cut[i].start, frontier_at(spans, i, edge))
+    }
+
+    invariant every i in 0..at { @spans[i].gap_end() <= spans[i].gap_end() <= @wall }
+    invariant frontier + time_taken(cut[at..]) <= @wall
+    invariant if is_full { frontier + time_taken(cut[at..]) == @wall }
+    invariant if is_full {
+      every i in 0..at { spans[i].start == frontier_at(spans, i, edge) }
+    }
+
+    prove time_taken(cut[at..]) == cut[at].length + cut[at].gap_after + time_taken(cut[at + 1..])
+    prove time_taken(@spans[at..])
+      == @spans[at].length + @spans[at].gap_after + time_taken(@spans[at + 1..])
+    prove 0 <= time_taken(cut[at + 1..]) <= time_taken(@spans[at + 1..])
+    span.start = max(span.start, frontier)
+    frontier = span.gap_end()
+  }
+
+  spans
+}
+
+// The time that spans and their gaps take when there's no free time between them.
+pub spec fn time_taken(spans: [Span]) -> Int { spans.sum(span => span.length + span.gap_after) }
+
+// The earliest that the span at `index` may start, if the first may start at `edge`.
+pub spec fn frontier_at(spans: [Span], index: Int, edge: Int) -> Int {
+  if 0 < index <= spans.size { spans[index - 1].gap_end() } else { edge }
+}
+
+// Each span moved only as far as it had to, kept its minimum, and stayed short of the wall.
+pub spec fn gave_way(before: [Span], after: [Span], edge: Int, wall: Int) -> Bool {
+  after.size == before.size and every i, span in after {
+    span == Span { ..before[i], start: span.start, length: span.length }
+      and before[i].length - before[i].spare() <= span.length <= before[i].length
+      and span.start == max(before[i].start, frontier_at(after, i, edge))
+      and before[i].gap_end() <= span.gap_end() <= wall
+  }
+}
+
+// No free time is left between the edge and the wall.
+pub spec fn is_packed(spans: [Span], edge: Int, wall: Int) -> Bool {
+  frontier_at(spans, spans.size, edge) == wall
+    and every i, span in spans { span.start == frontier_at(spans, i, edge) }
+}
+
+proof fn fits_before(spans: [Span], wall: Int) {
+  require in_order(spans), every span in spans { span.gap_end() <= wall }
+  claim every i in 0..spans.size { spans[i].start + time_taken(spans[i..]) <= wall }
+}
+
+proof fn cuts_take_less(before: [Span], after: [Span]) {
+  require after.size == before.size, every i, span in after { is_cut_of(span, before[i]) }
+  claim every i in 0..=after.size { time_taken(after[i..]) <= time_taken(before[i..]) }
+  claim time_taken(before) - time_taken(after)
+    == before.sum(span => span.length) - after.sum(span => span.length)
+}
