@@ -1,0 +1,51 @@
+// A morning in minutes since midnight. It has 10 free after the keynote and 5 before lunch, and the
+// two flexible spans have 25 to spare.
+const morning: List<Span> = [
+  Span { start: 540, length: 50, is_pinned: true },                  // keynote
+  Span { start: 600, length: 40, gap_after: 5 },                     // talk
+  Span { start: 645, length: 40, min_length: 30, priority: 2 },      // panel
+  Span { start: 685, length: 30, min_length: 15, priority: 1 },      // coffee
+  Span { start: 720, length: 60, min_length: 30, is_pinned: true },  // lunch
+  Span { start: 790, length: 30, min_length: 0 },                    // posters
+]
+
+fn revision(outcome: Outcome) -> Revision {
+  :fits(revised) = outcome else panic("the change should have fit")
+  revised
+}
+
+// The start and end of each span.
+fn times(outcome: Outcome) -> List<(Int, Int)> {
+  revision(outcome).spans.map(span => (Int(span.start), Int(span.end())))
+}
+
+test "an overrun is absorbed by the nearest free time" {
+  expect revision(apply(morning, :lengthen(0, by: 10))).effects
+    == [:adjusted(0, 10), :untouched, :untouched, :untouched, :untouched, :untouched]
+
+  expect times(apply(morning, :lengthen(0, by: 15)))
+    == [(540, 605), (605, 645), (650, 690), (690, 720), (720, 780), (790, 820)]
+}
+
+test "an overrun that meets a pin shortens spans by priority, and stops there" {
+  expect revision(apply(morning, :lengthen(1, by: 25))).effects
+    == [:untouched, :adjusted(0, 25), :adjusted(25, -5), :adjusted(20, -15), :untouched, :untouched]
+}
+
+test "an overrun that's too long is answered with the longest that fits" {
+  expect apply(morning, :lengthen(1, by: 31)) == :no_room(:lengthen(1, by: 30))
+  expect apply(morning, :lengthen(1, by: 30)) is :fits(_)
+}
+
+test "with no pin ahead, nothing is shortened" {
+  expect times(apply(morning, :lengthen(4, by: 1000)))[4..] == [(720, 1780), (1780, 1810)]
+}
+
+test "an agenda that's out of order is rejected" {
+  expect apply([morning[0], morning[2], morning[1]], :lengthen(0, by: 1)) fails :out_of_order(2)
+}
+
+test "an index outside the agenda is rejected" {
+  index = each(-1, 6, Int.min_value(), Int.max_value())
+  expect apply(morning, :lengthen(index, by: 1)) fails Invalid.bad_index(_)
+}
