@@ -8,9 +8,10 @@ import ./span { first_out_of_order }
 
 pub type Time = span.Time
 pub type Span = span.Span
+pub type Direction = slot.Direction
 
 pub type Change =
-  // Makes the span at `index` longer.
+  // Makes the span at `index` longer, at whichever end the direction allows.
   | lengthen(index: Int, by: Time)
 
 pub type Outcome =
@@ -42,17 +43,23 @@ Invalid is Shown {
 }
 
 // Works out the agenda after a change, or else the largest change that would have fit.
-pub fn apply(spans: [Span], change: Change) -> Outcome fails Invalid {
+pub fn apply(spans: [Span], change: Change, direction: Direction = :later) -> Outcome
+    fails Invalid {
   if first_out_of_order(spans) is some(at) { fail :out_of_order(at) }
   :lengthen(index, by) = change
   if not (0 <= index < spans.size) { fail :bad_index(index) }
 
-  slot = Slot.new(spans, index)
+  slot = Slot.new(spans, index, direction)
   span = spans[index]
-  most = slot.latest() - span.gap_end()
+  most = match direction {
+    :later => slot.latest() - span.gap_end()
+    :earlier => if span.is_pinned { 0 } else { span.start - slot.earliest() }
+  }
+
   if by > most { return :no_room(:lengthen(index, most)) }
 
-  revised = slot.filled_with(Span { ..span, length: span.length + by })
+  start = if direction is :earlier { span.start - by } else { span.start }
+  revised = slot.filled_with(Span { ..span, start, length: span.length + by })
   effects = List.filled_by(revised.size, i => effect(spans[i], revised[i]))
   :fits(Revision { spans: revised, effects })
 }

@@ -41,6 +41,28 @@ test "with no pin ahead, nothing is shortened" {
   expect times(apply(morning, :lengthen(4, by: 1000)))[4..] == [(720, 1780), (1780, 1810)]
 }
 
+test "a span grows at its start when neighbors may only be pushed earlier" {
+  expect times(apply(morning, :lengthen(3, by: 15), :earlier))[..4]
+    == [(540, 590), (590, 630), (635, 670), (670, 715)]
+
+  expect apply(morning, :lengthen(3, by: 21), :earlier) == :no_room(:lengthen(3, by: 20))
+}
+
+test "a push from later in the day trims a flexible pin, and leaves its start alone" {
+  expect revision(apply(morning, :lengthen(5, by: 25), :earlier)).effects[3..]
+    == [:untouched, :adjusted(0, -15), :adjusted(-25, 25)]
+}
+
+test "a pinned span can't grow at its start" {
+  expect apply(morning, :lengthen(4, by: 1), :earlier) == :no_room(:lengthen(4, by: 0))
+}
+
+test "time 0 stops a push as a pin does" {
+  spans = [Span { start: 5, length: 10, min_length: 8 }, Span { start: 15, length: 10 }]
+  expect times(apply(spans, :lengthen(1, by: 7), :earlier)) == [(0, 8), (8, 25)]
+  expect apply(spans, :lengthen(1, by: 8), :earlier) == :no_room(:lengthen(1, by: 7))
+}
+
 test "an agenda that's out of order is rejected" {
   expect apply([morning[0], morning[2], morning[1]], :lengthen(0, by: 1)) fails :out_of_order(2)
 }

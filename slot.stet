@@ -3,27 +3,64 @@
 import ./span { Span, Time, end_of_time }
 import ./stretch { Stretch }
 
-// The span at `index` may be anywhere, but the others are in order.
-pub type Slot { spans: [Span], index: Size, later: Stretch }
-
-pub fn Slot.new(spans: [Span], index: Size) -> Slot {
-  Slot { spans, index, later: later_stretch(spans[index + 1..]) }
+// Which way neighbors may be pushed.
+pub table Direction | allows_earlier: Bool | allows_later: Bool {
+  later             | false                | true
+  earlier           | true                 | false
 }
 
-// A pin ends the stretch, since it can't start any later.
-fn later_stretch(spans: [Span]) -> Stretch {
-  reach = spans.find_where(span => span.is_pinned) else spans.size
+// The span at `index` may be anywhere, but the others are in order. A stretch is only ever pushed
+// toward later times, so `earlier` holds its spans as they look in a mirror.
+pub type Slot { spans: [Span], index: Size, earlier: Stretch, later: Stretch }
+
+pub fn Slot.new(spans: [Span], index: Size, direction: Direction) -> Slot {
+  Slot {
+    spans,
+    index,
+    earlier: earlier_stretch(spans[..index], direction.allows_earlier),
+    later: later_stretch(spans[index + 1..], direction.allows_later),
+  }
+}
+
+// A pin is the wall, since it can't start any later.
+fn later_stretch(spans: [Span], may_push: Bool) -> Stretch {
+  reach = if may_push { spans.find_where(span => span.is_pinned) else spans.size } else { 0 }
   Stretch.new(copy spans[..reach], spans.get(reach)?.start else end_of_time)
 }
+
+// Here a pin's start is the wall. The pin itself is in the stretch, since its end may be trimmed.
+fn earlier_stretch(spans: [Span], may_push: Bool) -> Stretch {
+  if not may_push {
+    return Stretch.new([], mirror(spans.last()?.gap_end() else 0))
+  }
+
+  pin = spans.find_last_where(span => span.is_pinned)
+    else return Stretch.new(mirrored(spans), mirror(0))
+
+  Stretch.new(mirrored(spans[pin..]), mirror(spans[pin].start))
+}
+
+fn mirror(time: Time) -> Time { end_of_time - time }
+
+// Reflects each span together with its gap, so that it takes as much time as before.
+fn mirrored(spans: [Span]) -> List<Span> {
+  spans.reversed().map(span => Span { ..span, start: mirror(span.gap_end()) })
+}
+
+// The earliest that the slot's span can start.
+pub fn Slot.earliest(self) -> Time { mirror(@earlier.limit()) }
 
 // The latest that the gap after the slot's span can end.
 pub fn Slot.latest(self) -> Time { @later.limit() }
 
 // Returns the agenda with `span` in this slot, and its neighbors pushed out of the way.
 pub fn Slot.filled_with(self, span: Span) -> List<Span> {
-  var spans = copy @spans[..@index]
-  spans.push(span)
-  spans.append(@later.pushed_to(span.gap_end()))
-  spans.extend(@spans[spans.size..])
+  earlier = mirrored(@earlier.pushed_to(mirror(span.start)))
+  later = @later.pushed_to(span.gap_end())
+
+  var spans = copy @spans
+  for i, pushed in earlier { spans[@index - earlier.size + i] = pushed }
+  spans[@index] = span
+  for i, pushed in later { spans[@index + 1 + i] = pushed }
   spans
 }
