@@ -11,6 +11,8 @@ pub type Span = span.Span
 pub type Direction = slot.Direction
 
 pub type Change =
+  // Moves the span at `index` later, or earlier if `by` is negative. It keeps its length.
+  | move(index: Int, by: Int)
   // Makes the span at `index` longer, at whichever end the direction allows.
   | lengthen(index: Int, by: Time)
 
@@ -46,22 +48,37 @@ Invalid is Shown {
 pub fn apply(spans: [Span], change: Change, direction: Direction = :later) -> Outcome
     fails Invalid {
   if first_out_of_order(spans) is some(at) { fail :out_of_order(at) }
-  :lengthen(index, by) = change
+  index = change.index()
   if not (0 <= index < spans.size) { fail :bad_index(index) }
 
   slot = Slot.new(spans, index, direction)
-  span = spans[index]
-  most = match direction {
-    :later => slot.latest() - span.gap_end()
-    :earlier => if span.is_pinned { 0 } else { span.start - slot.earliest() }
-  }
+  largest = largest_that_fits(slot, change)
+  if largest != change { return :no_room(largest) }
 
-  if by > most { return :no_room(:lengthen(index, most)) }
-
-  start = if direction is :earlier { span.start - by } else { span.start }
-  revised = slot.filled_with(Span { ..span, start, length: span.length + by })
+  revised = slot.filled_with(changed_span(slot, change))
   effects = List.filled_by(revised.size, i => effect(spans[i], revised[i]))
   :fits(Revision { spans: revised, effects })
+}
+
+fn Change.index(self) -> Int {
+  match self {
+    :move(index, _) | :lengthen(index, _) => index
+  }
+}
+
+// Returns the change itself if all of it fits.
+fn largest_that_fits(slot: Slot, change: Change) -> Change? {
+  match change {
+    :move(index, by) => :move(index, slot.largest_move(by))
+    :lengthen(index, by) => :lengthen(index, min(by, slot.largest_growth()))
+  }
+}
+
+fn changed_span(slot: Slot, change: Change) -> Span {
+  match change {
+    :move(_, by) => Span { ..slot.span(), start: slot.span().start + by }
+    :lengthen(_, by) => slot.grown(by)
+  }
 }
 
 fn effect(before: Span, after: Span) -> Effect {

@@ -63,6 +63,37 @@ test "time 0 stops a push as a pin does" {
   expect apply(spans, :lengthen(1, by: 8), :earlier) == :no_room(:lengthen(1, by: 7))
 }
 
+test "a span that moves keeps its length, and pushes what's ahead of it" {
+  expect times(apply(morning, :move(2, by: 15)))[..4]
+    == [(540, 590), (600, 640), (660, 700), (700, 720)]
+
+  expect times(apply(morning, :move(2, by: -10), :earlier))[..4]
+    == [(540, 590), (590, 630), (635, 675), (685, 715)]
+}
+
+test "a move that's too far is answered with the furthest that fits" {
+  expect apply(morning, :move(2, by: each(21, Int.max_value()))) == :no_room(:move(2, by: 20))
+  expect apply(morning, :move(2, by: each(-11, Int.min_value())), :earlier)
+    == :no_room(:move(2, by: -10))
+}
+
+test "a move against the direction gets only the free time beside the span" {
+  expect apply(morning, :move(5, by: -10), :later) is :fits(_)
+  expect apply(morning, :move(5, by: -11), :later) == :no_room(:move(5, by: -10))
+  expect apply(morning, :move(1, by: 1), :earlier) == :no_room(:move(1, by: 0))
+}
+
+test "a pinned span can't be moved" {
+  expect apply(morning, :move(4, by: each(-1, 1)), each(Direction.all)) == :no_room(:move(4, by: 0))
+}
+
+test "a change of nothing touches nothing" {
+  index = each(0..6)
+  change: Change = each(:move(index, by: 0), :lengthen(index, by: 0))
+  expect apply(morning, change, each(Direction.all))
+    == :fits(Revision { spans: morning, effects: List.filled(6, Effect.untouched) })
+}
+
 test "an agenda that's out of order is rejected" {
   expect apply([morning[0], morning[2], morning[1]], :lengthen(0, by: 1)) fails :out_of_order(2)
 }
@@ -70,4 +101,5 @@ test "an agenda that's out of order is rejected" {
 test "an index outside the agenda is rejected" {
   index = each(-1, 6, Int.min_value(), Int.max_value())
   expect apply(morning, :lengthen(index, by: 1)) fails Invalid.bad_index(_)
+  expect apply(morning, :move(index, by: 1)) fails Invalid.bad_index(_)
 }

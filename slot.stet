@@ -11,12 +11,13 @@ pub table Direction | allows_earlier: Bool | allows_later: Bool {
 
 // The span at `index` may be anywhere, but the others are in order. A stretch is only ever pushed
 // toward later times, so `earlier` holds its spans as they look in a mirror.
-pub type Slot { spans: [Span], index: Size, earlier: Stretch, later: Stretch }
+pub type Slot { spans: [Span], index: Size, direction: Direction, earlier: Stretch, later: Stretch }
 
 pub fn Slot.new(spans: [Span], index: Size, direction: Direction) -> Slot {
   Slot {
     spans,
     index,
+    direction,
     earlier: earlier_stretch(spans[..index], direction.allows_earlier),
     later: later_stretch(spans[index + 1..], direction.allows_later),
   }
@@ -47,11 +48,38 @@ fn mirrored(spans: [Span]) -> List<Span> {
   spans.reversed().map(span => Span { ..span, start: mirror(span.gap_end()) })
 }
 
+// The span as it is before the change.
+pub fn Slot.span(self) -> Span { @spans[@index] }
+
 // The earliest that the slot's span can start.
-pub fn Slot.earliest(self) -> Time { mirror(@earlier.limit()) }
+fn Slot.earliest(self) -> Time { mirror(@earlier.limit()) }
 
 // The latest that the gap after the slot's span can end.
-pub fn Slot.latest(self) -> Time { @later.limit() }
+fn Slot.latest(self) -> Time { @later.limit() }
+
+// As much of a move as fits.
+pub fn Slot.largest_move(self, by: Int) -> Int {
+  span = @span()
+  if span.is_pinned { return 0 }
+  by.clamp(@earliest() - span.start, @latest() - span.gap_end())
+}
+
+fn Slot.may_grow_earlier(self) -> Bool { @direction.allows_earlier and not @span().is_pinned }
+
+// The most that the span can be lengthened by.
+pub fn Slot.largest_growth(self) -> Time {
+  span = @span()
+  at_start = if @may_grow_earlier() { span.start - @earliest() } else { 0 }
+  at_end = if @direction.allows_later { @latest() - span.gap_end() } else { 0 }
+  at_start + at_end
+}
+
+// The span once it has been lengthened.
+pub fn Slot.grown(self, by: Time) -> Span {
+  span = @span()
+  at_start = if @may_grow_earlier() { by } else { 0 }
+  Span { ..span, start: span.start - at_start, length: span.length + by }
+}
 
 // Returns the agenda with `span` in this slot, and its neighbors pushed out of the way.
 pub fn Slot.filled_with(self, span: Span) -> List<Span> {
