@@ -11,6 +11,8 @@ pub type Span = span.Span
 pub type Direction = slot.Direction
 
 pub type Change =
+  // Adds a span with exactly its start and length, ahead of the one that's now at `index`.
+  | insert(index: Int, span: Span)
   // Moves the span at `index` later, or earlier if `by` is negative. It keeps its length.
   | move(index: Int, by: Int)
   // Makes the span at `index` longer, at whichever end the direction allows.
@@ -18,7 +20,7 @@ pub type Change =
 
 pub type Outcome =
   | fits(Revision)
-  // Holds the largest change of the same kind that would have fit.
+  // Holds the largest change of the same kind that would have fit. Only an insert can have none.
   | no_room(largest: Change?)
 
 // The new agenda, and what happened to each span in it.
@@ -26,6 +28,7 @@ pub data Revision { spans: List<Span>, effects: List<Effect> }
 
 pub type Effect =
   | untouched
+  | inserted
   // The start is later by `moved_by`, and the length greater by `resized_by`. Either may be
   // negative or 0.
   | adjusted(moved_by: Int, resized_by: Int)
@@ -49,26 +52,31 @@ pub fn apply(spans: [Span], change: Change, direction: Direction = :later) -> Ou
     fails Invalid {
   if first_out_of_order(spans) is some(at) { fail :out_of_order(at) }
   index = change.index()
-  if not (0 <= index < spans.size) { fail :bad_index(index) }
+  is_insert = change is :insert(_, _)
+  if not (0 <= index < spans.size + if is_insert { 1 } else { 0 }) { fail :bad_index(index) }
 
-  slot = Slot.new(spans, index, direction)
+  var before = copy spans
+  if change is :insert(_, span) { before.insert(index, span) }
+  slot = Slot.new(before, index, direction)
   largest = largest_that_fits(slot, change)
   if largest != change { return :no_room(largest) }
 
-  revised = slot.filled_with(changed_span(slot, change))
-  effects = List.filled_by(revised.size, i => effect(spans[i], revised[i]))
-  :fits(Revision { spans: revised, effects })
+  after = slot.filled_with(changed_span(slot, change))
+  var effects = List.filled_by(after.size, i => effect(before[i], after[i]))
+  if is_insert { effects[index] = :inserted }
+  :fits(Revision { spans: after, effects })
 }
 
 fn Change.index(self) -> Int {
   match self {
-    :move(index, _) | :lengthen(index, _) => index
+    :insert(index, _) | :move(index, _) | :lengthen(index, _) => index
   }
 }
 
 // Returns the change itself if all of it fits.
 fn largest_that_fits(slot: Slot, change: Change) -> Change? {
   match change {
+    :insert(index, _) => :insert(index, try slot.largest_insert())
     :move(index, by) => :move(index, slot.largest_move(by))
     :lengthen(index, by) => :lengthen(index, min(by, slot.largest_growth()))
   }
@@ -76,6 +84,7 @@ fn largest_that_fits(slot: Slot, change: Change) -> Change? {
 
 fn changed_span(slot: Slot, change: Change) -> Span {
   match change {
+    :insert(_, span) => span
     :move(_, by) => Span { ..slot.span(), start: slot.span().start + by }
     :lengthen(_, by) => slot.grown(by)
   }

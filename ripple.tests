@@ -94,6 +94,37 @@ test "a change of nothing touches nothing" {
     == :fits(Revision { spans: morning, effects: List.filled(6, Effect.untouched) })
 }
 
+test "an inserted span pushes the ones after it, and brings its own gap" {
+  outcome = apply(morning, :insert(2, Span { start: 645, length: 10, gap_after: 2 }))
+  expect times(outcome)[1..5] == [(600, 640), (645, 655), (657, 697), (697, 720)]
+  expect revision(outcome).effects[..4] == [:untouched, :untouched, :inserted, :adjusted(12, 0)]
+}
+
+test "an inserted span can push the ones before it instead" {
+  expect times(apply(morning, :insert(2, Span { start: 635, length: 10 }), :earlier))[1..4]
+    == [(590, 630), (635, 645), (645, 685)]
+}
+
+test "a span can be inserted first, last or into an empty agenda" {
+  span = Span { start: 500, length: 40 }
+  expect revision(apply([], :insert(0, span))) == Revision { spans: [span], effects: [:inserted] }
+  expect revision(apply(morning, :insert(0, span))).spans == [span] + morning
+  last = Span { start: 820, length: 5 }
+  expect revision(apply(morning, :insert(6, last))).spans == morning + [last]
+}
+
+test "an insert that's too long is answered with the longest that fits" {
+  span = Span { start: 645, length: 60, min_length: each(none, some(30)) }
+  expect apply(morning, :insert(2, span)) == :no_room(:insert(2, Span { ..span, length: 30 }))
+}
+
+test "no insert is offered below its minimum, or at a start that can't be cleared" {
+  expect apply(morning, :insert(2, Span { start: 645, length: 60, min_length: 31 }))
+    == :no_room(none)
+
+  expect apply(morning, :insert(2, Span { start: each(644, 676), length: 1 })) == :no_room(none)
+}
+
 test "an agenda that's out of order is rejected" {
   expect apply([morning[0], morning[2], morning[1]], :lengthen(0, by: 1)) fails :out_of_order(2)
 }
@@ -102,4 +133,8 @@ test "an index outside the agenda is rejected" {
   index = each(-1, 6, Int.min_value(), Int.max_value())
   expect apply(morning, :lengthen(index, by: 1)) fails Invalid.bad_index(_)
   expect apply(morning, :move(index, by: 1)) fails Invalid.bad_index(_)
+}
+
+test "an insert can't be beyond the end" {
+  expect apply(morning, :insert(each(-1, 7), morning[0])) fails Invalid.bad_index(_)
 }

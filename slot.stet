@@ -81,6 +81,14 @@ pub fn Slot.grown(self, by: Time) -> Span {
   Span { ..span, start: span.start - at_start, length: span.length + by }
 }
 
+// The span at its own start and as long as fits, or none if its minimum doesn't fit there.
+pub fn Slot.largest_insert(self) -> Span? {
+  span = @span()
+  room = @latest() - span.start
+  if span.start < @earliest() or room < (span.min_length else 0) + span.gap_after { return none }
+  Span { ..span, length: min(span.length, room - span.gap_after) }
+}
+
 // Returns the agenda with `span` in this slot, and its neighbors pushed out of the way.
 pub fn Slot.filled_with(self, span: Span) -> List<Span> {
   earlier = mirrored(@earlier.pushed_to(mirror(span.start)))
