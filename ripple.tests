@@ -125,6 +125,41 @@ test "no insert is offered below its minimum, or at a start that can't be cleare
   expect apply(morning, :insert(2, Span { start: each(644, 676), length: 1 })) == :no_room(none)
 }
 
+// The middle span has 5 free on each side. Its neighbors can each spare 10.
+fn between(first_priority: Int, last_priority: Int) -> List<Span> {
+  [
+    Span { start: 0, length: 20, min_length: 10, priority: first_priority },
+    Span { start: 25, length: 20 },
+    Span { start: 50, length: 20, min_length: 10, priority: last_priority },
+    Span { start: 70, length: 0, is_pinned: true },
+  ]
+}
+
+test "a span that may grow both ways takes the free time after it, and then before it" {
+  expect times(apply(between(0, 0), :lengthen(1, by: 4), :both))[..3]
+    == [(0, 20), (25, 49), (50, 70)]
+
+  expect times(apply(between(0, 0), :lengthen(1, by: 9), :both))[..3]
+    == [(0, 20), (21, 50), (50, 70)]
+}
+
+test "a span that may grow both ways shortens by priority across both sides" {
+  change: Change = :lengthen(1, by: 23)
+  expect times(apply(between(1, 2), change, :both))[..3] == [(0, 10), (10, 53), (53, 70)]
+  expect times(apply(between(each(2, 1), 1), change, :both))[..3] == [(0, 17), (17, 60), (60, 70)]
+  expect apply(between(1, 2), :lengthen(1, by: 31), :both) == :no_room(:lengthen(1, by: 30))
+}
+
+test "a pinned span grows only at its end" {
+  expect times(apply(morning, :lengthen(0, by: 40), :both))[0] == (540, 630)
+  expect apply(morning, :lengthen(0, by: 41), :both) == :no_room(:lengthen(0, by: 40))
+}
+
+test "an inserted span can push both sides apart" {
+  expect times(apply(between(0, 0), :insert(1, Span { start: 15, length: 17 }), :both))[..4]
+    == [(0, 15), (15, 32), (32, 52), (52, 70)]
+}
+
 test "an agenda that's out of order is rejected" {
   expect apply([morning[0], morning[2], morning[1]], :lengthen(0, by: 1)) fails :out_of_order(2)
 }

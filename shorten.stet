@@ -37,6 +37,15 @@ pub fn shorten(edit spans: [Span], amount: Time) {
   }
 }
 
+// How much of `amount` comes from `second` when the two lists are shortened as one.
+pub fn cut_from_second(first: [Span], second: [Span], amount: Time) -> Time {
+  proved require amount <= first.sum(span => span.spare()) + second.sum(span => span.spare())
+
+  var spans = first + second
+  shorten(edit spans, amount)
+  second.sum(span => span.length) - spans[first.size..].sum(span => span.length)
+}
+
 // The span is the original, but for a length that may have given up some of its spare time.
 pub spec fn is_cut_of(span: Span, original: Span) -> Bool {
   span == Span { ..original, length: span.length }

@@ -1,5 +1,6 @@
 // One position in an agenda, and the room that can be made around it.
 
+import ./shorten { cut_from_second }
 import ./span { Span, Time, end_of_time }
 import ./stretch { Stretch }
 
@@ -7,6 +8,7 @@ import ./stretch { Stretch }
 pub table Direction | allows_earlier: Bool | allows_later: Bool {
   later             | false                | true
   earlier           | true                 | false
+  both              | true                 | true
 }
 
 // The span at `index` may be anywhere, but the others are in order. A stretch is only ever pushed
@@ -77,8 +79,19 @@ pub fn Slot.largest_growth(self) -> Time {
 // The span once it has been lengthened.
 pub fn Slot.grown(self, by: Time) -> Span {
   span = @span()
-  at_start = if @may_grow_earlier() { by } else { 0 }
-  Span { ..span, start: span.start - at_start, length: span.length + by }
+  Span { ..span, start: span.start - @growth_at_start(by), length: span.length + by }
+}
+
+// A span that may grow at both ends takes the free time after it, then the free time before it, and
+// only then what its neighbors on both sides can spare.
+fn Slot.growth_at_start(self, by: Time) -> Time {
+  if not @may_grow_earlier() { return 0 }
+  if not @direction.allows_later { return by }
+
+  free_after = @later.free_limit() - @span().gap_end()
+  free_before = @earlier.free_limit() - mirror(@span().start)
+  if by <= free_after + free_before { return max(by - free_after, 0) }
+  free_before + cut_from_second(@later.spans, @earlier.spans, by - free_after - free_before)
 }
 
 // The span at its own start and as long as fits, or none if its minimum doesn't fit there.
