@@ -1,0 +1,211 @@
+// Compares the package with a slow model that makes each change one tick at a time. The model is
+// written from the spec's words, and shares no code with the package.
+
+import ripple { Change, Direction, Effect, Outcome, Revision, Span, apply }
+
+table Side | step: Int {
+  later    | 1
+  earlier  | -1
+}
+
+data Model { spans: List<Span>, index: Int, sides: List<Side> }
+
+// The free time on one side of a span, which is negative if it overlaps its neighbor.
+fn Model.free_beside(self, at: Int, side: Side) -> Int {
+  first = if side is :later { at } else { at - 1 }
+  from = @spans.get(first).map(span => span.start + span.length + span.gap_after) else 0
+  (@spans.get(first + 1)?.start else Int.max_value()) - from
+}
+
+// The neighbors that a push could involve, nearest first.
+fn Model.reachable(self, side: Side) -> List<Int> {
+  var found = List<Int>(), at = @index + side.step
+  while @sides.has(side) and 0 <= at < @spans.size {
+    is_pinned = @spans[at].is_pinned
+    if side is :earlier or not is_pinned { found.push(at) }
+    if is_pinned { break }
+    at += side.step
+  }
+
+  found
+}
+
+// Moves the spans between the changed one and `stop` a tick outward.
+fn Model.slide(edit self, stop: Int, side: Side) {
+  for at in min(@index, stop) + 1..max(@index, stop) { @spans[at].start += side.step }
+}
+
+// Finds one tick on any of the given sides of the changed span, and says which.
+fn Model.find_tick(edit self, sides: [Side]) -> Side? {
+  for side in sides {
+    if @free_beside(@index, side) > 0 { return side }
+    for at in @reachable(side) {
+      if not @spans[at].is_pinned and @free_beside(at, side) > 0 {
+        @slide(at + side.step, side)
+        return side
+      }
+    }
+  }
+
+  var donors = List<(Side, Int)>()
+  for side in sides {
+    for at in @reachable(side) {
+      if @spans[at].min_length is some(least) and least < @spans[at].length {
+        donors.push((side, at))
+      }
+    }
+  }
+
+  (side, at) = try donors.min_by(donor => @spans[donor.1].priority)
+  @spans[at].length -= 1
+  if side is :later { @spans[at].start += 1 }
+  @slide(at, side)
+  side
+}
+
+// Pushes until the changed span overlaps nothing, and says whether it could.
+fn Model.clear(edit self) -> Bool {
+  for side in Side.all {
+    while @free_beside(@index, side) < 0 {
+      if @find_tick([side]) is none { return false }
+    }
+  }
+
+  true
+}
+
+// Makes as much of the change as it can, and returns what it made.
+fn Model.make(edit self, change: Change) -> Change? {
+  is_pinned = @spans[@index].is_pinned
+  var done = 0
+  match change {
+    :move(index, by) => {
+      side: Side = if by < 0 { :earlier } else { :later }
+      while done != by and not is_pinned and @find_tick([side]) is not none {
+        @spans[index].start += side.step
+        done += side.step
+      }
+
+      :move(index, done)
+    }
+    :lengthen(index, by) => {
+      sides = @sides.filter(side => side is :later or not is_pinned)
+      while done < by and @find_tick(sides) is some(side) {
+        if side is :earlier { @spans[index].start -= 1 }
+        @spans[index].length += 1
+        done += 1
+      }
+
+      :lengthen(index, done)
+    }
+    :insert(index, span) => {
+      @spans[index].length = span.min_length else 0
+      if not @clear() { return none }
+      while @spans[index].length < span.length and @find_tick([Side.later]) is not none {
+        @spans[index].length += 1
+      }
+
+      :insert(index, @spans[index])
+    }
+  }
+}
+
+fn modeled(spans: [Span], index: Int, change: Change, direction: Direction) -> Outcome {
+  var before = copy spans
+  if change is :insert(_, span) { before.insert(index, span) }
+  sides: List<Side> = match direction {
+    :later => [:later]
+    :earlier => [:earlier]
+    :both => [:later, :earlier]
+  }
+
+  var model = Model { spans: before, index, sides }
+  made = model.make(change)
+  if made != change { return :no_room(made) }
+
+  var effects = List<Effect>()
+  for at, span in model.spans {
+    moved_by = span.start - before[at].start
+    resized_by = span.length - before[at].length
+    effects.push(
+      if at == index and change is :insert(_, _) {
+        :inserted
+      } else if moved_by == 0 and resized_by == 0 {
+        :untouched
+      } else {
+        :adjusted(moved_by, resized_by)
+      }
+    )
+  }
+
+  :fits(Revision { spans: model.spans, effects })
+}
+
+// Small numbers make ties, exact fits and spans of no length common.
+type Few = Int where 0 <= it <= 3
+type Amount = Int where 0 <= it <= 14
+
+data Shape { free: Few, core: Few, spare: Few?, gap: Few, pin: Few, priority: Few }
+
+fn Shape.at(self, start: Int) -> Span {
+  Span {
+    start,
+    length: @core + (@spare else 0),
+    min_length: if @spare is none { none } else { @core },
+    gap_after: @gap,
+    is_pinned: @pin == 3,
+    priority: @priority,
+  }
+}
+
+fn laid_out(shapes: [Shape]) -> List<Span> {
+  var spans = List<Span>(), time = 0
+  for shape in shapes {
+    span = shape.at(time + shape.free)
+    time = span.start + span.length + span.gap_after
+    spans.push(span)
+  }
+
+  spans
+}
+
+fn expect_as_modeled(spans: [Span], index: Int, change: Change) {
+  for direction in Direction.all {
+    outcome = apply(spans, change, direction)
+    expect outcome == modeled(spans, index, change, direction)
+    if outcome is :no_room(some(largest)) { expect apply(spans, largest, direction) is :fits(_) }
+  }
+}
+
+test "moves and overruns agree with the model" (shapes: List<Shape>, by: Amount) {
+  spans = laid_out(shapes)
+  for index in 0..spans.size {
+    expect_as_modeled(spans, index, :move(index, by))
+    expect_as_modeled(spans, index, :move(index, -by))
+    expect_as_modeled(spans, index, :lengthen(index, by))
+  }
+}
+
+test "inserts agree with the model" (shapes: List<Shape>, added: Shape, offset: Amount) {
+  spans = laid_out(shapes)
+  for index in 0..=spans.size {
+    near = spans.get(index)?.start else spans.last()?.start else 0
+    expect_as_modeled(spans, index, :insert(index, added.at(max(near + offset - 7, 0))))
+  }
+}
+
+// The agenda ends near the largest Int, where any slip would overflow.
+test "changes at the end of time agree with the model" (
+  shapes: List<Shape>,
+  by: Amount,
+  free: Few,
+) {
+  var spans = laid_out(shapes)
+  last = spans.last() else return
+  shift = Int.max_value() - free - (last.start + last.length + last.gap_after)
+  for edit span in spans { span.start += shift }
+  for index in 0..spans.size {
+    expect_as_modeled(spans, index, :move(index, by))
+    expect_as_modeled(spans, index, :lengthen(index, by))
+  }
+}
