@@ -3,6 +3,7 @@
 
 pub module
 
+import ./rules
 import ./slot { Slot }
 import ./span { first_out_of_order }
 
@@ -50,13 +51,24 @@ Invalid is Shown {
 // Works out the agenda after a change, or else the largest change that would have fit.
 pub fn apply(spans: [Span], change: Change, direction: Direction = :later) -> Outcome
     fails Invalid {
-  if first_out_of_order(spans) is some(at) { fail :out_of_order(at) }
+  spec was = rules.lined_up(spans, change)
+  spec at = rules.index_of(change)
+
+  claim fails == not rules.is_valid_request(spans, change)
+  claim if succeeds and result is :fits(now) {
+    rules.is_lawful(was, now.spans, at, direction)
+      and rules.is_as_asked(was[at], now.spans[at], change, direction)
+      and rules.tells(now.effects, was, now.spans, change)
+  }
+
+  if first_out_of_order(spans) is some(index) { fail :out_of_order(index) }
   index = change.index()
   is_insert = change is :insert(_, _)
   if not (0 <= index < spans.size + if is_insert { 1 } else { 0 }) { fail :bad_index(index) }
 
   var before = copy spans
   if change is :insert(_, span) { before.insert(index, span) }
+  prove before == was
   slot = Slot.new(before, index, direction)
   largest = largest_that_fits(slot, change)
   if largest != change { return :no_room(largest) }
@@ -82,7 +94,7 @@ fn largest_that_fits(slot: Slot, change: Change) -> Change? {
   }
 }
 
-fn changed_span(slot: Slot, change: Change) -> Span {
+inline fn changed_span(slot: Slot, change: Change) -> Span {
   match change {
     :insert(_, span) => span
     :move(_, by) => Span { ..slot.span(), start: slot.span().start + by }

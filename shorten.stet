@@ -40,6 +40,8 @@ pub fn shorten(edit spans: [Span], amount: Time) {
 // How much of `amount` comes from `second` when the two lists are shortened as one.
 pub fn cut_from_second(first: [Span], second: [Span], amount: Time) -> Time {
   proved require amount <= first.sum(span => span.spare()) + second.sum(span => span.spare())
+  claim result <= min(amount, second.sum(span => span.spare()))
+  claim amount - result <= first.sum(span => span.spare())
 
   var spans = first + second
   shorten(edit spans, amount)

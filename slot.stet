@@ -1,7 +1,11 @@
 // One position in an agenda, and the room that can be made around it.
 
+part proofs/slot
+
+import ./mirror { is_mirror_of, mirror, mirror_image, mirrored }
+import ./rules
 import ./shorten { cut_from_second }
-import ./span { Span, Time, end_of_time }
+import ./span { Span, Time, end_of_time, in_order }
 import ./stretch { Stretch }
 
 // Which way neighbors may be pushed.
@@ -14,50 +18,58 @@ pub table Direction | allows_earlier: Bool | allows_later: Bool {
 // The span at `index` may be anywhere, but the others are in order. A stretch is only ever pushed
 // toward later times, so `earlier` holds its spans as they look in a mirror.
 pub type Slot { spans: [Span], index: Size, direction: Direction, earlier: Stretch, later: Stretch }
+  claim others_in_order(@spans, @index)
+  claim reaches_earlier(@earlier, @spans, @index, @direction.allows_earlier)
+  claim reaches_later(@later, @spans, @index, @direction.allows_later)
 
 pub fn Slot.new(spans: [Span], index: Size, direction: Direction) -> Slot {
+  proved require others_in_order(spans, index)
+
   Slot {
     spans,
     index,
     direction,
-    earlier: earlier_stretch(spans[..index], direction.allows_earlier),
-    later: later_stretch(spans[index + 1..], direction.allows_later),
+    earlier: earlier_stretch(spans, index, direction.allows_earlier),
+    later: later_stretch(spans, index, direction.allows_later),
   }
 }
 
 // A pin is the wall, since it can't start any later.
-fn later_stretch(spans: [Span], may_push: Bool) -> Stretch {
-  reach = if may_push { spans.find_where(span => span.is_pinned) else spans.size } else { 0 }
-  Stretch.new(copy spans[..reach], spans.get(reach)?.start else end_of_time)
+fn later_stretch(spans: [Span], index: Size, may_push: Bool) -> Stretch {
+  proved require others_in_order(spans, index)
+  claim reaches_later(result, spans, index, may_push)
+
+  rest = spans[index + 1..]
+  proof all_in_order(rest)
+  reach = if may_push { rest.find_where(span => span.is_pinned) else rest.size } else { 0 }
+  Stretch.new(copy rest[..reach], rest.get(reach)?.start else end_of_time)
 }
 
 // Here a pin's start is the wall. The pin itself is in the stretch, since its end may be trimmed.
-fn earlier_stretch(spans: [Span], may_push: Bool) -> Stretch {
+fn earlier_stretch(spans: [Span], index: Size, may_push: Bool) -> Stretch {
+  proved require others_in_order(spans, index)
+  claim reaches_earlier(result, spans, index, may_push)
+
+  rest = spans[..index]
+  proof all_in_order(rest)
   if not may_push {
-    return Stretch.new([], mirror(spans.last()?.gap_end() else 0))
+    return Stretch.new([], mirror(rest.last()?.gap_end() else 0))
   }
 
-  pin = spans.find_last_where(span => span.is_pinned)
-    else return Stretch.new(mirrored(spans), mirror(0))
-
-  Stretch.new(mirrored(spans[pin..]), mirror(spans[pin].start))
-}
-
-fn mirror(time: Time) -> Time { end_of_time - time }
-
-// Reflects each span together with its gap, so that it takes as much time as before.
-fn mirrored(spans: [Span]) -> List<Span> {
-  spans.reversed().map(span => Span { ..span, start: mirror(span.gap_end()) })
+  match rest.find_last_where(span => span.is_pinned) {
+    some(pin) => Stretch.new(mirrored(rest[pin..]), mirror(rest[pin].start))
+    none => Stretch.new(mirrored(rest), mirror(0))
+  }
 }
 
 // The span as it is before the change.
 pub fn Slot.span(self) -> Span { @spans[@index] }
 
 // The earliest that the slot's span can start.
-fn Slot.earliest(self) -> Time { mirror(@earlier.limit()) }
+fn Slot.earliest(self) -> Time { mirror(@earlier.limit) }
 
 // The latest that the gap after the slot's span can end.
-fn Slot.latest(self) -> Time { @later.limit() }
+fn Slot.latest(self) -> Time { @later.limit }
 
 // As much of a move as fits.
 pub fn Slot.largest_move(self, by: Int) -> Int {
@@ -78,6 +90,8 @@ pub fn Slot.largest_growth(self) -> Time {
 
 // The span once it has been lengthened.
 pub fn Slot.grown(self, by: Time) -> Span {
+  proved require in_order(@spans) and by <= @largest_growth()
+
   span = @span()
   Span { ..span, start: span.start - @growth_at_start(by), length: span.length + by }
 }
@@ -85,11 +99,15 @@ pub fn Slot.grown(self, by: Time) -> Span {
 // A span that may grow at both ends takes the free time after it, then the free time before it, and
 // only then what its neighbors on both sides can spare.
 fn Slot.growth_at_start(self, by: Time) -> Time {
+  proved require in_order(@spans) and by <= @largest_growth()
+  claim result <= by and @earliest() <= @span().start - result
+  claim @span().gap_end() + by - result <= @latest()
+
   if not @may_grow_earlier() { return 0 }
   if not @direction.allows_later { return by }
 
-  free_after = @later.free_limit() - @span().gap_end()
-  free_before = @earlier.free_limit() - mirror(@span().start)
+  free_after = @later.free_limit - @span().gap_end()
+  free_before = @earlier.free_limit - mirror(@span().start)
   if by <= free_after + free_before { return max(by - free_after, 0) }
   free_before + cut_from_second(@later.spans, @earlier.spans, by - free_after - free_before)
 }
@@ -104,12 +122,56 @@ pub fn Slot.largest_insert(self) -> Span? {
 
 // Returns the agenda with `span` in this slot, and its neighbors pushed out of the way.
 pub fn Slot.filled_with(self, span: Span) -> List<Span> {
-  earlier = mirrored(@earlier.pushed_to(mirror(span.start)))
-  later = @later.pushed_to(span.gap_end())
+  proved require @has_room_for(span)
+  claim rules.is_lawful(@spans, result, @index, @direction) and result[@index] == span
 
   var spans = copy @spans
-  for i, pushed in earlier { spans[@index - earlier.size + i] = pushed }
   spans[@index] = span
-  for i, pushed in later { spans[@index + 1 + i] = pushed }
+  @push_earlier(edit spans)
+  @push_later(edit spans)
   spans
+}
+
+fn Slot.push_later(self, edit spans: [Span]) {
+  proved require spans.size == @spans.size and spans[@index].gap_end() <= @latest()
+  proved require every i in @index + 1..spans.size { spans[i] == @spans[i] }
+  claim every i in 0..=@index { spans[i] == (old spans)[i] }
+  claim @gave_way_later(spans)
+
+  pushed = @later.pushed_to(spans[@index].gap_end())
+  for at, span in pushed { spans[@index + 1 + at] = span }
+  prove every i in @index + 1..@index + 1 + pushed.size {
+    spans[i] == pushed[i - @index - 1] and @spans[i] == @later.spans[i - @index - 1]
+  }
+
+  prove every i in @index + 1 + pushed.size..spans.size { spans[i] == @spans[i] }
+}
+
+fn Slot.push_earlier(self, edit spans: [Span]) {
+  proved require spans.size == @spans.size and spans[@index].start >= @earliest()
+  proved require every i in 0..@index { spans[i] == @spans[i] }
+  claim every i in @index..spans.size { spans[i] == (old spans)[i] }
+  claim @gave_way_earlier(spans)
+
+  pushed = @earlier.pushed_to(mirror(spans[@index].start))
+  for at, image in pushed { spans[@index - 1 - at] = mirror_image(image) }
+  prove every i in @index - pushed.size..@index {
+    is_mirror_of(spans[i], pushed[@index - 1 - i])
+      and is_mirror_of(@earlier.spans[@index - 1 - i], @spans[i])
+  }
+
+  prove every i in 0..@index - pushed.size { spans[i] == @spans[i] }
+}
+
+pub spec fn Slot.has_room_for(self, span: Span) -> Bool {
+  span.has_settings_of(@span())
+    and (not span.is_pinned or span.start == @span().start)
+    and @earliest() <= span.start
+    and span.gap_end() <= @latest()
+}
+
+pub spec fn others_in_order(spans: [Span], index: Int) -> Bool {
+  0 <= index < spans.size and every i in 1..spans.size {
+    i == index or i == index + 1 or spans[i - 1].gap_end() <= spans[i].start
+  }
 }

@@ -29,6 +29,14 @@ pub fn Span.gap_end(self) -> Time { @start + @length + @gap_after }
 // How much shorter the span may be made.
 pub fn Span.spare(self) -> Time { @length - (@min_length else @length) }
 
+// The two spans differ at most in their starts and lengths.
+pub spec fn Span.has_settings_of(self, other: Span) -> Bool {
+  @min_length == other.min_length
+    and @gap_after == other.gap_after
+    and @is_pinned == other.is_pinned
+    and @priority == other.priority
+}
+
 // Each span starts after the one before it has ended, and its gap has passed.
 pub spec fn in_order(spans: [Span]) -> Bool {
   every i in 1..spans.size { spans[i - 1].gap_end() <= spans[i].start }

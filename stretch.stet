@@ -4,48 +4,42 @@ import ./shorten { cut_by_priority, is_cut_of, shorten }
 import ./span { Span, Time, in_order }
 
 // Spans in the order that a push meets them, and the wall that they can't be pushed past.
-pub type Stretch { pub readonly spans: List<Span>, pub readonly wall: Time }
+pub type Stretch {
+  pub readonly spans: List<Span>,
+  pub readonly wall: Time,
+  // How far a push can reach by using up the free time.
+  pub readonly free_limit: Time,
+  // How far it can reach by shortening the spans as well.
+  pub readonly limit: Time,
+}
   claim in_order(@spans) and every span in @spans { span.gap_end() <= @wall }
+  claim @free_limit == @wall - time_taken(@spans)
+  claim @limit == @free_limit + @spans.sum(span => span.spare())
+  claim (@spans.first()?.start else @wall) <= @free_limit <= @limit <= @wall
 
 pub fn Stretch.new(take spans: List<Span>, wall: Time) -> Stretch {
   proved require in_order(spans) and every span in spans { span.gap_end() <= wall }
 
-  Stretch { spans, wall }
+  proof fits_before(spans, wall)
+  free_limit = wall - spans.sum(span => span.length + span.gap_after)
+  limit = free_limit + spans.sum(span => span.spare())
+  Stretch { spans, wall, free_limit, limit }
 }
-
-// How far a push can reach by using up the free time.
-pub fn Stretch.free_limit(self) -> Time {
-  claim result == @wall - time_taken(@spans)
-  claim @spans.is_empty() or @spans[0].start <= result
-
-  proof fits_before(@spans, @wall)
-  @wall - @spans.sum(span => span.length + span.gap_after)
-}
-
-// How much further it can reach by shortening the spans.
-pub fn Stretch.spare(self) -> Time {
-  claim result <= time_taken(@spans)
-
-  @spans.sum(span => span.spare())
-}
-
-// How far a push can reach at all.
-pub fn Stretch.limit(self) -> Time { @free_limit() + @spare() }
 
 // Returns the spans as they have to be for the first to start no earlier than `edge`.
 pub fn Stretch.pushed_to(self, edge: Time) -> List<Span> {
-  proved require edge <= @limit()
+  proved require edge <= @limit
   claim gave_way(@spans, result, edge, @wall) and cut_by_priority(@spans, result)
-  claim if edge <= @free_limit() {
+  claim if edge <= @free_limit {
     every i, span in result { span.length == @spans[i].length }
   }
 
-  claim if edge >= @free_limit() { is_packed(result, edge, @wall) }
+  claim if edge >= @free_limit { is_packed(result, edge, @wall) }
 
   var spans = copy @spans, frontier = edge
-  shorten(edit spans, max(edge - @free_limit(), 0))
+  shorten(edit spans, max(edge - @free_limit, 0))
   spec cut = spans
-  spec is_full = edge >= @free_limit()
+  spec is_full = edge >= @free_limit
   proof fits_before(@spans, @wall)
   proof cuts_take_less(@spans, cut)
   prove edge + time_taken(cut) <= @wall
@@ -87,7 +81,7 @@ pub spec fn frontier_at(spans: [Span], index: Int, edge: Int) -> Int {
 // Each span moved only as far as it had to, kept its minimum, and stayed short of the wall.
 pub spec fn gave_way(before: [Span], after: [Span], edge: Int, wall: Int) -> Bool {
   after.size == before.size and every i, span in after {
-    span == Span { ..before[i], start: span.start, length: span.length }
+    span.has_settings_of(before[i])
       and before[i].length - before[i].spare() <= span.length <= before[i].length
       and span.start == max(before[i].start, frontier_at(after, i, edge))
       and before[i].gap_end() <= span.gap_end() <= wall

@@ -14,8 +14,8 @@ fn times_after_push(edge: Time) -> List<(Int, Int)> {
 }
 
 test "a stretch knows how far it can be pushed" {
-  expect sample().free_limit() == 120 and sample().limit() == 135
-  expect Stretch.new([], 50).limit() == 50
+  expect sample().free_limit == 120 and sample().limit == 135
+  expect Stretch.new([], 50).limit == 50
 }
 
 test "a push that doesn't reach the spans leaves them alone" {

@@ -1,0 +1,63 @@
+// The definitions and lemmas behind slot.stet's claims.
+
+part of slot
+
+// The stretch holds the spans after `index`, up to the first that can't be pushed.
+spec fn reaches_later(stretch: Stretch, spans: [Span], index: Int, may_push: Bool) -> Bool {
+  stop = index + 1 + stretch.spans.size
+  0 <= index
+    and stop <= spans.size
+    and (every i, span in stretch.spans { span == spans[index + 1 + i] and not span.is_pinned })
+    and stretch.wall == (spans.get(stop)?.start else end_of_time)
+    and if may_push { stop == spans.size or spans[stop].is_pinned } else { stop == index + 1 }
+}
+
+// The stretch mirrors the spans before `index`, back to the nearest pin or to time 0.
+spec fn reaches_earlier(stretch: Stretch, spans: [Span], index: Int, may_push: Bool) -> Bool {
+  first = index - stretch.spans.size
+  floor = end_of_time - stretch.wall
+  0 <= first
+    and index < spans.size
+    and (every i, image in stretch.spans { is_mirror_of(image, spans[index - 1 - i]) })
+    and (every i in first + 1..index { not spans[i].is_pinned })
+    and if not may_push {
+      first == index and floor == (spans.get(index - 1)?.gap_end() else 0)
+    } else if first < index and spans[first].is_pinned {
+      floor == spans[first].start
+    } else {
+      first == 0 and floor == 0
+    }
+}
+
+// Each span after the slot moved only as far as it had to, and only if it's in the stretch.
+spec fn Slot.gave_way_later(self, after: [Span]) -> Bool {
+  after.size == @spans.size and every i in @index + 1..after.size {
+    is_version_of(after[i], @spans[i])
+      and after[i].start == max(@spans[i].start, after[i - 1].gap_end())
+      and after[i].gap_end() >= @spans[i].gap_end()
+      and (i <= @index + @later.spans.size or after[i] == @spans[i])
+  }
+}
+
+// The same, for each span before the slot.
+spec fn Slot.gave_way_earlier(self, after: [Span]) -> Bool {
+  after.size == @spans.size and every i in 0..@index {
+    is_version_of(after[i], @spans[i])
+      and after[i].gap_end() == min(@spans[i].gap_end(), after[i + 1].start)
+      and after[i].start <= @spans[i].start
+      and (i >= @index - @earlier.spans.size or after[i] == @spans[i])
+  }
+}
+
+spec fn is_version_of(span: Span, original: Span) -> Bool {
+  span.has_settings_of(original)
+    and original.length - original.spare() <= span.length <= original.length
+    and (not span.is_pinned or span.start == original.start)
+}
+
+proof fn all_in_order(spans: [Span]) {
+  require in_order(spans)
+  claim every j in 0..spans.size {
+    every i in 0..j { spans[i].gap_end() <= spans[j].start }
+  }
+}

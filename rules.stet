@@ -1,0 +1,81 @@
+// The package's promises, as its claims state them. None of this is compiled, and it calls none of
+// the code that it judges.
+//
+// `before` is the agenda with any inserted span already in its place, so that it lines up with
+// `after`. `index` is the position of the span that the change is about.
+
+import ./ripple { Change, Direction, Effect, Span }
+
+spec fn shortest(span: Span) -> Int { span.min_length else span.length }
+
+spec fn ends_at(span: Span) -> Int { span.start + span.length + span.gap_after }
+
+pub spec fn has_no_overlap(spans: [Span]) -> Bool {
+  every i in 1..spans.size { ends_at(spans[i - 1]) <= spans[i].start }
+}
+
+pub spec fn index_of(change: Change) -> Int {
+  match change {
+    :insert(index, _) | :move(index, _) | :lengthen(index, _) => index
+  }
+}
+
+pub spec fn is_valid_request(spans: [Span], change: Change) -> Bool {
+  last = if change is :insert(_, _) { spans.size } else { spans.size - 1 }
+  has_no_overlap(spans) and 0 <= index_of(change) <= last
+}
+
+pub spec fn lined_up(spans: [Span], change: Change) -> [Span] {
+  if change is :insert(index, span) and 0 <= index <= spans.size {
+    spans[..index] + [span] + spans[index..]
+  } else {
+    spans
+  }
+}
+
+// The same spans are in the same order, with no overlap. Pins keep their starts, and the changed
+// span's neighbors keep their minimums, or are left alone if they're on a side that's off limits.
+pub spec fn is_lawful(before: [Span], after: [Span], index: Int, direction: Direction) -> Bool {
+  after.size == before.size and has_no_overlap(after) and every i, span in after {
+    span.has_settings_of(before[i])
+      and (not span.is_pinned or span.start == before[i].start)
+      and (i == index or shortest(before[i]) <= span.length <= before[i].length)
+      and (is_permitted(i, index, direction) or span == before[i])
+  }
+}
+
+spec fn is_permitted(at: Int, index: Int, direction: Direction) -> Bool {
+  match direction {
+    :later => at >= index
+    :earlier => at <= index
+    :both => true
+  }
+}
+
+// The changed span got exactly what was asked for.
+pub spec fn is_as_asked(was: Span, now: Span, change: Change, direction: Direction) -> Bool {
+  match change {
+    :insert(_, span) => now == span
+    :move(_, by) => now.start == was.start + by and now.length == was.length
+    :lengthen(_, by) => now.length == was.length + by and match direction {
+      :later => now.start == was.start
+      :earlier => now.start == was.start - by
+      :both => was.start - by <= now.start <= was.start
+    }
+  }
+}
+
+// Each effect says what happened to its span.
+pub spec fn tells(effects: [Effect], before: [Span], after: [Span], change: Change) -> Bool {
+  effects.size == after.size == before.size and every i, effect in effects {
+    is_new = change is :insert(index, _) and i == index
+    match effect {
+      :inserted => is_new
+      :untouched => not is_new and after[i] == before[i]
+      :adjusted(moved_by, resized_by) => not is_new
+        and after[i] != before[i]
+        and after[i].start == before[i].start + moved_by
+        and after[i].length == before[i].length + resized_by
+    }
+  }
+}
