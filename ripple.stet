@@ -61,6 +61,16 @@ pub fn apply(spans: [Span], change: Change, direction: Direction = :later) -> Ou
       and rules.tells(now.effects, was, now.spans, change)
   }
 
+  claim if succeeds and result is :fits(now) {
+    rules.uses_free_time_first(was, now.spans, at)
+      and rules.follows_priority(was, now.spans, at)
+      and rules.stops_when_absorbed(was, now.spans, at)
+  }
+
+  claim if succeeds and result is :fits(now) and change is :lengthen(_, _) and direction is :both {
+    was[at].is_pinned or rules.uses_both_sides_first(was, now.spans, at)
+  }
+
   if first_out_of_order(spans) is some(index) { fail :out_of_order(index) }
   index = change.index()
   is_insert = change is :insert(_, _)

@@ -65,6 +65,79 @@ pub spec fn is_as_asked(was: Span, now: Span, change: Change, direction: Directi
   }
 }
 
+// The free time between a span and the one before it, beyond the required gap. The ends of time
+// stand in for the neighbors of the first and the last.
+spec fn free_before(spans: [Span], at: Int) -> Int {
+  from = if 0 < at <= spans.size { ends_at(spans[at - 1]) } else { 0 }
+  to = if 0 <= at < spans.size { spans[at].start } else { Int.max_value() }
+  to - from
+}
+
+// Whether the free time before the span at `at` could be brought next to the changed span, by
+// sliding everything between them.
+spec fn is_usable(spans: [Span], at: Int, index: Int) -> Bool {
+  every i, span in spans { not (span.is_pinned and (index < i < at or at <= i < index)) }
+}
+
+// If a neighbor was shortened, no usable free time is left on its side.
+pub spec fn uses_free_time_first(before: [Span], after: [Span], index: Int) -> Bool {
+  after.size == before.size and every i, span in after {
+    if i != index and span.length < before[i].length {
+      every at in 0..=after.size {
+        if (at > index) == (i > index) and is_usable(before, at, index) {
+          free_before(after, at) == 0
+        }
+      }
+    }
+  }
+}
+
+// If a neighbor was shortened, no usable free time is left on either side.
+pub spec fn uses_both_sides_first(before: [Span], after: [Span], index: Int) -> Bool {
+  after.size == before.size and every i, span in after {
+    if i != index and span.length < before[i].length {
+      every at in 0..=after.size {
+        if is_usable(before, at, index) { free_before(after, at) == 0 }
+      }
+    }
+  }
+}
+
+// A neighbor starts later, or ends earlier, only if it's pressed against the span that pushed it.
+// Once one on a side holds its ground, it and all those beyond it are untouched.
+pub spec fn stops_when_absorbed(before: [Span], after: [Span], index: Int) -> Bool {
+  after.size == before.size
+    and 0 <= index < after.size
+    and (every i in index + 1..after.size {
+      after[i].start == max(before[i].start, ends_at(after[i - 1]))
+        and if after[i].start == before[i].start {
+          every j in i..after.size { after[j] == before[j] }
+        }
+    })
+    and every i in 0..index {
+      ends_at(after[i]) == min(ends_at(before[i]), after[i + 1].start)
+        and if ends_at(after[i]) == ends_at(before[i]) {
+          every j in 0..=i { after[j] == before[j] }
+        }
+    }
+}
+
+// If a neighbor was shortened, each less important one that could have helped on that side is at
+// its minimum. Shortening a span frees the time just after it.
+pub spec fn follows_priority(before: [Span], after: [Span], index: Int) -> Bool {
+  after.size == before.size and every i, span in after {
+    every j, other in after {
+      is_same_side = (i > index and j > index) or (i < index and j < index)
+      if is_same_side
+          and span.length < before[i].length
+          and other.priority < span.priority
+          and is_usable(before, j + 1, index) {
+        other.length == shortest(before[j])
+      }
+    }
+  }
+}
+
 // Each effect says what happened to its span.
 pub spec fn tells(effects: [Effect], before: [Span], after: [Span], change: Change) -> Bool {
   effects.size == after.size == before.size and every i, effect in effects {

@@ -91,6 +91,7 @@ pub fn Slot.largest_growth(self) -> Time {
 // The span once it has been lengthened.
 pub fn Slot.grown(self, by: Time) -> Span {
   proved require in_order(@spans) and by <= @largest_growth()
+  claim if @direction is :both and not @span().is_pinned { @is_balanced(result) }
 
   span = @span()
   Span { ..span, start: span.start - @growth_at_start(by), length: span.length + by }
@@ -124,11 +125,19 @@ pub fn Slot.largest_insert(self) -> Span? {
 pub fn Slot.filled_with(self, span: Span) -> List<Span> {
   proved require @has_room_for(span)
   claim rules.is_lawful(@spans, result, @index, @direction) and result[@index] == span
+  claim rules.uses_free_time_first(@spans, result, @index)
+  claim rules.follows_priority(@spans, result, @index)
+  claim rules.stops_when_absorbed(@spans, result, @index)
+  claim if @direction is :both and @is_balanced(span) {
+    rules.uses_both_sides_first(@spans, result, @index)
+  }
 
   var spans = copy @spans
   spans[@index] = span
   @push_earlier(edit spans)
   @push_later(edit spans)
+  proof later_ones_are_untouched(self, spans)
+  proof earlier_ones_are_untouched(self, spans)
   spans
 }
 
@@ -136,7 +145,7 @@ fn Slot.push_later(self, edit spans: [Span]) {
   proved require spans.size == @spans.size and spans[@index].gap_end() <= @latest()
   proved require every i in @index + 1..spans.size { spans[i] == @spans[i] }
   claim every i in 0..=@index { spans[i] == (old spans)[i] }
-  claim @gave_way_later(spans)
+  claim @gave_way_later(spans) and @shortened_later(spans)
 
   pushed = @later.pushed_to(spans[@index].gap_end())
   for at, span in pushed { spans[@index + 1 + at] = span }
@@ -151,7 +160,7 @@ fn Slot.push_earlier(self, edit spans: [Span]) {
   proved require spans.size == @spans.size and spans[@index].start >= @earliest()
   proved require every i in 0..@index { spans[i] == @spans[i] }
   claim every i in @index..spans.size { spans[i] == (old spans)[i] }
-  claim @gave_way_earlier(spans)
+  claim @gave_way_earlier(spans) and @shortened_earlier(spans)
 
   pushed = @earlier.pushed_to(mirror(spans[@index].start))
   for at, image in pushed { spans[@index - 1 - at] = mirror_image(image) }
@@ -168,6 +177,13 @@ pub spec fn Slot.has_room_for(self, span: Span) -> Bool {
     and (not span.is_pinned or span.start == @span().start)
     and @earliest() <= span.start
     and span.gap_end() <= @latest()
+}
+
+// The span needs no more than the free time on either side, or else all of it on both.
+pub spec fn Slot.is_balanced(self, span: Span) -> Bool {
+  over_before = end_of_time - span.start - @earlier.free_limit
+  over_after = span.gap_end() - @later.free_limit
+  (over_before <= 0 and over_after <= 0) or (over_before >= 0 and over_after >= 0)
 }
 
 pub spec fn others_in_order(spans: [Span], index: Int) -> Bool {

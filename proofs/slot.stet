@@ -49,6 +49,44 @@ spec fn Slot.gave_way_earlier(self, after: [Span]) -> Bool {
   }
 }
 
+// The spans after the slot were shortened only once their free time was gone, and by priority.
+spec fn Slot.shortened_later(self, after: [Span]) -> Bool {
+  edge = after[@index].gap_end()
+  stop = @index + 1 + @later.spans.size
+  (if edge <= @later.free_limit {
+    every i in @index + 1..stop { after[i].length == @spans[i].length }
+  })
+    and (if edge >= @later.free_limit {
+      after[stop - 1].gap_end() == @later.wall
+        and every i in @index + 1..stop { after[i].start == after[i - 1].gap_end() }
+    })
+    and cut_by_priority_in(@spans, after, @index + 1, stop)
+}
+
+// The same, for the spans before the slot.
+spec fn Slot.shortened_earlier(self, after: [Span]) -> Bool {
+  edge = end_of_time - after[@index].start
+  first = @index - @earlier.spans.size
+  (if edge <= @earlier.free_limit {
+    every i in first..@index { after[i].length == @spans[i].length }
+  })
+    and (if edge >= @earlier.free_limit {
+      after[first].start == end_of_time - @earlier.wall
+        and every i in first..@index { after[i].gap_end() == after[i + 1].start }
+    })
+    and cut_by_priority_in(@spans, after, first, @index)
+}
+
+spec fn cut_by_priority_in(before: [Span], after: [Span], from: Int, to: Int) -> Bool {
+  every i in from..to {
+    every j in from..to {
+      if after[i].length < before[i].length and after[j].priority < after[i].priority {
+        after[j].spare() == 0
+      }
+    }
+  }
+}
+
 spec fn is_version_of(span: Span, original: Span) -> Bool {
   span.has_settings_of(original)
     and original.length - original.spare() <= span.length <= original.length
@@ -59,5 +97,23 @@ proof fn all_in_order(spans: [Span]) {
   require in_order(spans)
   claim every j in 0..spans.size {
     every i in 0..j { spans[i].gap_end() <= spans[j].start }
+  }
+}
+
+proof fn later_ones_are_untouched(slot: Slot, after: [Span]) {
+  require slot.gave_way_later(after)
+  claim every j in slot.index + 1..after.size {
+    every i in slot.index + 1..=j {
+      if after[i].start == slot.spans[i].start { after[j] == slot.spans[j] }
+    }
+  }
+}
+
+proof fn earlier_ones_are_untouched(slot: Slot, after: [Span]) {
+  require slot.gave_way_earlier(after)
+  claim every i in 0..slot.index {
+    if after[i].gap_end() == slot.spans[i].gap_end() {
+      every j in 0..=i { after[j] == slot.spans[j] }
+    }
   }
 }
