@@ -4,7 +4,7 @@
 pub module
 
 import ./rules
-import ./slot { Slot }
+import ./slot { Slot, no_arrangement_has_more_room }
 import ./span { first_out_of_order }
 
 pub type Time = span.Time
@@ -56,8 +56,7 @@ pub fn apply(spans: [Span], change: Change, direction: Direction = :later) -> Ou
 
   claim fails == not rules.is_valid_request(spans, change)
   claim if succeeds and result is :fits(now) {
-    rules.is_lawful(was, now.spans, at, direction)
-      and rules.is_as_asked(was[at], now.spans[at], change, direction)
+    rules.makes(now.spans, was, change, direction)
       and rules.tells(now.effects, was, now.spans, change)
   }
 
@@ -71,6 +70,25 @@ pub fn apply(spans: [Span], change: Change, direction: Direction = :later) -> Ou
     was[at].is_pinned or rules.uses_both_sides_first(was, now.spans, at)
   }
 
+  // An offer is a smaller change, and no arrangement of the spans could make a larger one.
+  claim if succeeds and result is :no_room(offer) {
+    if offer is some(smaller) {
+      rules.is_part_of(smaller, change) and smaller != change
+    } else {
+      change is :insert(_, _)
+    }
+  }
+
+  claim if succeeds and result is :no_room(offer) {
+    every part: Change {
+      every other: List<Span> {
+        if rules.is_part_of(part, change) and rules.makes(other, was, part, direction) {
+          offer is some(smaller) and rules.is_part_of(part, smaller)
+        }
+      }
+    }
+  }
+
   if first_out_of_order(spans) is some(index) { fail :out_of_order(index) }
   index = change.index()
   is_insert = change is :insert(_, _)
@@ -80,6 +98,7 @@ pub fn apply(spans: [Span], change: Change, direction: Direction = :later) -> Ou
   if change is :insert(_, span) { before.insert(index, span) }
   prove before == was
   slot = Slot.new(before, index, direction)
+  proof no_arrangement_has_more_room(slot)
   largest = largest_that_fits(slot, change)
   if largest != change { return :no_room(largest) }
 

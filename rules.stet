@@ -138,6 +138,26 @@ pub spec fn follows_priority(before: [Span], after: [Span], index: Int) -> Bool 
   }
 }
 
+// `part` is the same change as `whole`, or a smaller one that goes the same way.
+pub spec fn is_part_of(part: Change, whole: Change) -> Bool {
+  index_of(part) == index_of(whole) and match whole {
+    :insert(_, span) => part is :insert(_, less)
+      and less.has_settings_of(span)
+      and less.start == span.start
+      and less.length <= span.length
+    :move(_, by) => part is :move(_, less) and min(by, 0) <= less <= max(by, 0)
+    :lengthen(_, by) => part is :lengthen(_, less) and less <= by
+  }
+}
+
+// `after` is one way to make the change within the rules, however much it disturbs.
+pub spec fn makes(after: [Span], before: [Span], change: Change, direction: Direction) -> Bool {
+  index = index_of(change)
+  0 <= index < before.size
+    and is_lawful(before, after, index, direction)
+    and is_as_asked(before[index], after[index], change, direction)
+}
+
 // Each effect says what happened to its span.
 pub spec fn tells(effects: [Effect], before: [Span], after: [Span], change: Change) -> Bool {
   effects.size == after.size == before.size and every i, effect in effects {

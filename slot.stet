@@ -6,7 +6,7 @@ import ./mirror { is_mirror_of, mirror, mirror_image, mirrored }
 import ./rules
 import ./shorten { cut_from_second }
 import ./span { Span, Time, end_of_time, in_order }
-import ./stretch { Stretch }
+import ./stretch { Stretch, time_taken }
 
 // Which way neighbors may be pushed.
 pub table Direction | allows_earlier: Bool | allows_later: Bool {

@@ -117,3 +117,43 @@ proof fn earlier_ones_are_untouched(slot: Slot, after: [Span]) {
     }
   }
 }
+
+// However the neighbors are arranged within the rules, the slot's span stays inside its limits.
+pub proof fn no_arrangement_has_more_room(slot: Slot) {
+  claim every other: List<Span> {
+    if rules.is_lawful(slot.spans, other, slot.index, slot.direction) {
+      slot.has_room_for(other[slot.index])
+    }
+  } by {
+    later_spans_need_room(slot, other, slot.later.spans.size)
+    earlier_spans_need_room(slot, other, slot.earlier.spans.size)
+  }
+}
+
+// The least time that spans and their gaps can take.
+spec fn least_time(spans: [Span]) -> Int { time_taken(spans) - spans.sum(span => span.spare()) }
+
+proof fn later_spans_need_room(slot: Slot, other: [Span], count: Int) {
+  require rules.is_lawful(slot.spans, other, slot.index, slot.direction)
+  require 0 <= count <= slot.later.spans.size
+  claim other[slot.index].gap_end() + least_time(slot.later.spans[..count])
+    <= other[slot.index + count].gap_end()
+
+  if count > 0 {
+    later_spans_need_room(slot, other, count - 1)
+    prove is_version_of(other[slot.index + count], slot.later.spans[count - 1])
+  }
+}
+
+proof fn earlier_spans_need_room(slot: Slot, other: [Span], count: Int) {
+  require rules.is_lawful(slot.spans, other, slot.index, slot.direction)
+  require 0 <= count <= slot.earlier.spans.size
+  claim other[slot.index - count].start + least_time(slot.earlier.spans[..count])
+    <= other[slot.index].start
+
+  if count > 0 {
+    earlier_spans_need_room(slot, other, count - 1)
+    prove is_mirror_of(slot.earlier.spans[count - 1], slot.spans[slot.index - count])
+    prove is_version_of(other[slot.index - count], slot.spans[slot.index - count])
+  }
+}
