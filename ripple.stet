@@ -3,6 +3,8 @@
 
 pub module
 
+must not panic
+
 import ./rules
 import ./slot { Slot, no_arrangement_has_more_room }
 import ./span { first_out_of_order }
@@ -54,6 +56,7 @@ pub fn apply(spans: [Span], change: Change, direction: Direction = :later) -> Ou
   spec was = rules.lined_up(spans, change)
   spec at = rules.index_of(change)
 
+  claim terminates
   claim fails == not rules.is_valid_request(spans, change)
   claim if succeeds and result is :fits(now) {
     rules.makes(now.spans, was, change, direction)
@@ -115,7 +118,7 @@ fn Change.index(self) -> Int {
 }
 
 // Returns the change itself if all of it fits.
-fn largest_that_fits(slot: Slot, change: Change) -> Change? {
+inline fn largest_that_fits(slot: Slot, change: Change) -> Change? {
   match change {
     :insert(index, _) => :insert(index, try slot.largest_insert())
     :move(index, by) => :move(index, slot.largest_move(by))

@@ -73,6 +73,8 @@ fn Slot.latest(self) -> Time { @later.limit }
 
 // As much of a move as fits.
 pub fn Slot.largest_move(self, by: Int) -> Int {
+  proved require in_order(@spans)
+
   span = @span()
   if span.is_pinned { return 0 }
   by.clamp(@earliest() - span.start, @latest() - span.gap_end())
@@ -82,6 +84,8 @@ fn Slot.may_grow_earlier(self) -> Bool { @direction.allows_earlier and not @span
 
 // The most that the span can be lengthened by.
 pub fn Slot.largest_growth(self) -> Time {
+  proved require in_order(@spans)
+
   span = @span()
   at_start = if @may_grow_earlier() { span.start - @earliest() } else { 0 }
   at_end = if @direction.allows_later { @latest() - span.gap_end() } else { 0 }

@@ -21,9 +21,16 @@ pub fn Stretch.new(take spans: List<Span>, wall: Time) -> Stretch {
   proved require in_order(spans) and every span in spans { span.gap_end() <= wall }
 
   proof fits_before(spans, wall)
-  free_limit = wall - spans.sum(span => span.length + span.gap_after)
-  limit = free_limit + spans.sum(span => span.spare())
-  Stretch { spans, wall, free_limit, limit }
+  var free_limit = wall, spare = 0
+  for at, span in reverse spans {
+    invariant free_limit == wall - time_taken(spans[at..])
+    invariant spare == spans[at..].sum(each => each.spare()) and 0 <= spare <= wall - free_limit
+
+    free_limit -= span.length + span.gap_after
+    spare += span.spare()
+  }
+
+  Stretch { spans, wall, free_limit, limit: free_limit + spare }
 }
 
 // Returns the spans as they have to be for the first to start no earlier than `edge`.
