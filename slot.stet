@@ -40,7 +40,6 @@ fn later_stretch(spans: [Span], index: Size, may_push: Bool) -> Stretch {
   claim reaches_later(result, spans, index, may_push)
 
   rest = spans[index + 1..]
-  proof all_in_order(rest)
   reach = if may_push { rest.find_where(span => span.is_pinned) else rest.size } else { 0 }
   Stretch.new(copy rest[..reach], rest.get(reach)?.start else end_of_time)
 }

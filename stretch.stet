@@ -23,7 +23,6 @@ pub fn Stretch.new(take spans: List<Span>, wall: Time) -> Stretch {
   proof fits_before(spans, wall)
   var free_limit = wall, spare = 0
   for at, span in reverse spans {
-    invariant free_limit == wall - time_taken(spans[at..])
     invariant spare == spans[at..].sum(each => each.spare()) and 0 <= spare <= wall - free_limit
 
     free_limit -= span.length + span.gap_after

@@ -139,10 +139,7 @@ proof fn later_spans_need_room(slot: Slot, other: [Span], count: Int) {
   claim other[slot.index].gap_end() + least_time(slot.later.spans[..count])
     <= other[slot.index + count].gap_end()
 
-  if count > 0 {
-    later_spans_need_room(slot, other, count - 1)
-    prove is_version_of(other[slot.index + count], slot.later.spans[count - 1])
-  }
+  if count > 0 { later_spans_need_room(slot, other, count - 1) }
 }
 
 proof fn earlier_spans_need_room(slot: Slot, other: [Span], count: Int) {
@@ -154,6 +151,5 @@ proof fn earlier_spans_need_room(slot: Slot, other: [Span], count: Int) {
   if count > 0 {
     earlier_spans_need_room(slot, other, count - 1)
     prove is_mirror_of(slot.earlier.spans[count - 1], slot.spans[slot.index - count])
-    prove is_version_of(other[slot.index - count], slot.spans[slot.index - count])
   }
 }
