@@ -173,3 +173,20 @@ test "an index outside the agenda is rejected" {
 test "an insert can't be beyond the end" {
   expect apply(morning, :insert(each(-1, 7), morning[0])) fails Invalid.bad_index(_)
 }
+
+test "a rejection says what was wrong" {
+  expect "{Invalid.out_of_order(2)}" == "span 2 starts too early for the one before it"
+  expect "{Invalid.bad_index(-1)}" == "the agenda has no position -1"
+}
+
+test "a span can grow to fill all of time" {
+  all = Int.max_value()
+  spans = [
+    Span { start: 5, length: 10, min_length: 0, priority: Int.max_value() },
+    Span { start: 20, length: 0 },
+    Span { start: 30, length: all - 30, min_length: 0, priority: Int.min_value() },
+  ]
+
+  expect times(apply(spans, :lengthen(1, by: all), :both)) == [(0, 0), (0, all), (all, all)]
+  expect apply(spans, :lengthen(1, by: all)) == :no_room(:lengthen(1, by: all - 20))
+}
