@@ -1,0 +1,60 @@
+// A conference morning, in minutes since midnight. A talk runs twenty minutes long, and then asks
+// for half an hour more.
+
+import ripple { Change, Effect, Revision, Span }
+
+const titles: List<Text> = ["Keynote", "Talk", "Panel", "Coffee", "Lunch"]
+
+const morning: List<Span> = [
+  Span { start: 540, length: 60, is_pinned: true },
+  Span { start: 600, length: 40, gap_after: 5 },
+  Span { start: 645, length: 40, min_length: 30, priority: 2 },
+  Span { start: 685, length: 30, min_length: 15, priority: 1 },
+  Span { start: 720, length: 60, is_pinned: true },
+]
+
+fn clock(minutes: Int) -> Text { "{(minutes / 60).zero_pad(2)}:{(minutes % 60).zero_pad(2)}" }
+
+fn signed(minutes: Int) -> Text {
+  if minutes > 0 { "+{minutes}" } else { "{minutes}" }
+}
+
+fn describe(effect: Effect) -> Text {
+  match effect {
+    :untouched => "as it was"
+    :inserted => "new"
+    :adjusted(moved_by, resized_by) => "start {signed(moved_by)}, length {signed(resized_by)}"
+  }
+}
+
+fn show(revision: Revision) {
+  for i, span in revision.spans {
+    times = "{clock(span.start)}-{clock(span.end())}"
+    Console.print("  {times}  {titles[i].pad_end(8)} {describe(revision.effects[i])}")
+  }
+}
+
+// Makes the change, or as much of it as fits.
+fn revise(edit agenda: List<Span>, change: Change) {
+  var outcome = ripple.apply(agenda, change)
+  if outcome is :no_room(some(largest)) {
+    Console.print("  That doesn't fit, but {largest} does.")
+    outcome = ripple.apply(agenda, largest)
+  }
+
+  match outcome {
+    :fits(revision) => {
+      show(revision)
+      agenda = revision.spans
+    }
+    :no_room(_) => Console.print("  None of that fits.")
+  }
+}
+
+fn main() {
+  var agenda = copy morning
+  Console.print("The talk runs 20 minutes long.")
+  revise(edit agenda, :lengthen(index: 1, by: 20))
+  Console.print("The speaker asks for 30 more.")
+  revise(edit agenda, :lengthen(index: 1, by: 30))
+}
