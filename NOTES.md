@@ -17,3 +17,11 @@
    push could still give.
 5. Spans beyond the point where the push is absorbed are untouched.
 6. I get exactly the change that I asked for, or else the largest one that would have fit.
+
+## Other rules
+- When a span is lengthened with `:both` and priorities tie, every such span after it gives before
+  any that's before it.
+- A pinned span can't be moved, and grows only at its end. So with `:earlier` it can't grow at all.
+- An inserted span with no `min_length` may be offered at any length, down to 0. An offer changes
+  nothing until the caller applies it.
+- A span's `gap_after` also applies before a pinned span that marks the end of the day.

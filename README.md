@@ -1,2 +1,74 @@
 # ripple
-Inserts, moves or lengthens one span in an agenda, and pushes its neighbors aside.
+When one talk runs twenty minutes long, the rest of the day has to give. This Stet package inserts, moves or lengthens one span in an agenda, and pushes its neighbors aside. The push uses up free time first. If it meets a pinned span, it shortens flexible ones, least important first. You get the new agenda and what happened to each span, or else the largest change that would have fit.
+
+Add it to your program with `stet add PATH_TO_THIS_FOLDER agenda/ripple`.
+
+```stet
+import agenda/ripple { Span }
+
+fn main() {
+  // Times are whole numbers from 0 up, in any unit. These are minutes since midnight.
+  talk = Span { start: 600, length: 40, gap_after: 5 }
+  coffee = Span { start: 650, length: 30, min_length: 10 }
+  lunch = Span { start: 680, length: 60, is_pinned: true }
+
+  match ripple.apply([talk, coffee, lunch], :lengthen(index: 0, by: 20)) {
+    :fits(revision) => for i, span in revision.spans {
+      Console.print("{span.start} to {span.end()}: {revision.effects[i]}")
+    }
+    :no_room(some(largest)) => Console.print("The most that fits is {largest}.")
+    :no_room(none) => Console.print("None of that fits.")
+  }
+}
+```
+```
+600 to 660: adjusted(0, 20)
+665 to 680: adjusted(15, -15)
+680 to 740: untouched
+```
+demo/main.stet is a longer example, which takes up an offer when its change doesn't fit.
+
+## Spans
+| Field | Default | Meaning |
+|-|-|-|
+| `start`, `length` | | Where it is. The length may be 0. |
+| `min_length` | none | How short it may be made. With none, it's never shortened. |
+| `gap_after` | 0 | The time that has to stay empty before the next span. |
+| `is_pinned` | false | It keeps its start. If it has a `min_length`, a push from later in the day can still trim its end. |
+| `priority` | 0 | Lower numbers are shortened first. Among equals on one side, the nearest to the change goes first. |
+
+To give the day an opening or a closing time, put a pinned span of length 0 there.
+
+Building a Span panics if a time is negative, if `min_length` is more than `length`, or if its gap would end after the largest Int. So check numbers that come from outside first.
+
+## Changes
+`apply(spans, change, direction)` leaves your list as it is. The direction says which way neighbors may be pushed: `:later` (the default), `:earlier` or `:both`. The changed span gets exactly what you asked for, and is never shortened to make its own change fit.
+
+| Change | What it does | If it's too large, you're offered |
+|-|-|-|
+| `:lengthen(index, by)` | Grows the span at its end for `:later`, and at its start for `:earlier`. For `:both` it takes the free time after it, then the free time before it, and then shortens by priority across both sides. | The most that it can grow, which may be 0 |
+| `:move(index, by)` | Moves the span later, or earlier if `by` is negative. It never passes a neighbor. Against the direction, it can only use the free time beside it. | The furthest that it can go, which may be 0 |
+| `:insert(index, span)` | Adds the span at exactly its start, ahead of the one that's now at `index`. | The longest span that fits at that start, or none if not even its `min_length` does |
+
+`:fits(revision)` has the new `spans`, in the same order, and one of `effects` for each: `:untouched`, `:inserted` or `:adjusted(moved_by, resized_by)`. Spans carry no names, so keep your own list beside them, and insert into it at the same index. `:no_room(largest)` has a change that you can pass straight back.
+
+`apply` fails with `Invalid` if the list is out of order, overlaps or lacks a required gap, or if the index is outside it. It takes time in proportion to the list, plus a sort if it has to shorten anything. A push through a million spans takes about 0.15 s.
+
+## What's proved
+These hold for every input. rules.stet has their exact wording.
+- Spans keep their order and their required gaps, and never overlap. Only starts and lengths change.
+- Pinned spans keep their starts, and neighbors on a side that you didn't permit are untouched.
+- No neighbor grows, or goes below its minimum.
+- No neighbor is shortened while there's usable free time on its side of the change. When an unpinned span is lengthened with `:both`, that goes for the free time on both sides.
+- No neighbor is shortened while a less important one on the same side could still give.
+- A neighbor is pushed only as far as the one beside it forces it. Once one holds its ground, it and all beyond it are untouched.
+- The changed span gets exactly what was asked for, and each effect says what happened to its span.
+- A change is refused only if no arrangement within these rules could make it. The change that's offered does fit, and no larger one could.
+- `apply` fails just for an invalid list or index, and never panics or hangs.
+
+## What's only tested
+These are checked by examples, and against a slow model that makes each change one tick at a time.
+- Which span gives first when priorities tie.
+- For a span that's lengthened with `:both`, that later free time goes before earlier, and that priorities are followed across the two sides.
+
+Examples also check which `Invalid` you get.
