@@ -64,11 +64,9 @@ These hold for every input. rules.stet has their exact wording.
 - A neighbor is pushed only as far as the one beside it forces it. Once one holds its ground, it and all beyond it are untouched.
 - The changed span gets exactly what was asked for, and each effect says what happened to its span.
 - A change is refused only if no arrangement within these rules could make it. The change that's offered does fit, and no larger one could.
-- `apply` fails just for an invalid list or index, and never panics or hangs.
+- `apply` fails just for an invalid list or index, and never panics or hangs. `:out_of_order` names the first span that starts too early. `:bad_index` holds the index that you gave, and comes only if the list is in order.
 
 ## What's only tested
 These are checked by examples, and against a slow model that makes each change one tick at a time.
 - Which span gives first when priorities tie.
 - For a span that's lengthened with `:both`, that later free time goes before earlier, and that priorities are followed across the two sides.
-
-Examples also check which `Invalid` you get.

@@ -58,6 +58,8 @@ pub fn apply(spans: [Span], change: Change, direction: Direction = :later) -> Ou
 
   claim terminates
   claim fails == not rules.is_valid_request(spans, change)
+  claim if fails :out_of_order(culprit) { rules.is_first_to_overlap(spans, culprit) }
+  claim if fails :bad_index(given) { given == at and rules.has_no_overlap(spans) }
   claim if succeeds and result is :fits(now) {
     rules.makes(now.spans, was, change, direction)
       and rules.tells(now.effects, was, now.spans, change)

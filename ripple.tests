@@ -164,14 +164,22 @@ test "an agenda that's out of order is rejected" {
   expect apply([morning[0], morning[2], morning[1]], :lengthen(0, by: 1)) fails :out_of_order(2)
 }
 
+test "the first span at fault is named, even if the index is bad too" {
+  spans = [morning[0], morning[2], morning[1], morning[0]]
+  index = each(-1, 0, 3, 9)
+  change: Change = each(:lengthen(index, by: 1), :move(index, by: 1), :insert(index, morning[5]))
+  expect apply(spans, change) fails :out_of_order(2)
+}
+
 test "an index outside the agenda is rejected" {
   index = each(-1, 6, Int.min_value(), Int.max_value())
-  expect apply(morning, :lengthen(index, by: 1)) fails Invalid.bad_index(_)
-  expect apply(morning, :move(index, by: 1)) fails Invalid.bad_index(_)
+  expect apply(morning, :lengthen(index, by: 1)) fails :bad_index(index)
+  expect apply(morning, :move(index, by: 1)) fails :bad_index(index)
 }
 
 test "an insert can't be beyond the end" {
-  expect apply(morning, :insert(each(-1, 7), morning[0])) fails Invalid.bad_index(_)
+  index = each(-1, 7)
+  expect apply(morning, :insert(index, morning[0])) fails :bad_index(index)
 }
 
 test "a rejection says what was wrong" {

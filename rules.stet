@@ -14,6 +14,13 @@ pub spec fn has_no_overlap(spans: [Span]) -> Bool {
   every i in 1..spans.size { ends_at(spans[i - 1]) <= spans[i].start }
 }
 
+// The span at `index` starts too early for the one before it, and no earlier span does.
+pub spec fn is_first_to_overlap(spans: [Span], index: Int) -> Bool {
+  0 < index < spans.size
+    and spans[index].start < ends_at(spans[index - 1])
+    and has_no_overlap(spans[..index])
+}
+
 pub spec fn index_of(change: Change) -> Int {
   match change {
     :insert(index, _) | :move(index, _) | :lengthen(index, _) => index

@@ -45,6 +45,9 @@ pub spec fn in_order(spans: [Span]) -> Bool {
 // Returns the index of the first span that starts too early for the one before it.
 pub fn first_out_of_order(spans: [Span]) -> Int? {
   claim (result is none) == in_order(spans)
+  claim if result is some(at) {
+    0 < at < spans.size and spans[at].start < spans[at - 1].gap_end() and in_order(spans[..at])
+  }
 
   for i in 1..spans.size {
     if spans[i].start < spans[i - 1].gap_end() { return i }
