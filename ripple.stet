@@ -68,6 +68,7 @@ pub fn apply(spans: [Span], change: Change, direction: Direction = :later) -> Ou
   claim if succeeds and result is :fits(now) {
     rules.uses_free_time_first(was, now.spans, at)
       and rules.follows_priority(was, now.spans, at)
+      and rules.nearest_gives_first(was, now.spans, at)
       and rules.stops_when_absorbed(was, now.spans, at)
   }
 

@@ -150,6 +150,13 @@ test "a span that may grow both ways shortens by priority across both sides" {
   expect apply(between(1, 2), :lengthen(1, by: 31), :both) == :no_room(:lengthen(1, by: 30))
 }
 
+test "among equal priorities the nearest span gives first, on either side" {
+  var spans = List.filled_by(5, i => Span { start: i * 20, length: 20, min_length: 10 })
+  spans.push(Span { start: 100, length: 0, is_pinned: true })
+  expect times(apply(spans, :lengthen(2, by: 13), :later))[2..5] == [(40, 73), (73, 83), (83, 100)]
+  expect times(apply(spans, :lengthen(2, by: 13), :earlier))[..3] == [(0, 17), (17, 27), (27, 60)]
+}
+
 test "a pinned span grows only at its end" {
   expect times(apply(morning, :lengthen(0, by: 40), :both))[0] == (540, 630)
   expect apply(morning, :lengthen(0, by: 41), :both) == :no_room(:lengthen(0, by: 40))

@@ -145,6 +145,19 @@ pub spec fn follows_priority(before: [Span], after: [Span], index: Int) -> Bool 
   }
 }
 
+// If a neighbor was shortened, each one of the same priority that's between it and the changed span
+// is at its minimum.
+pub spec fn nearest_gives_first(before: [Span], after: [Span], index: Int) -> Bool {
+  after.size == before.size and every i, span in after {
+    every j, other in after {
+      is_nearer = index < j < i or i < j < index
+      if is_nearer and span.length < before[i].length and other.priority == span.priority {
+        other.length == shortest(before[j])
+      }
+    }
+  }
+}
+
 // `part` is the same change as `whole`, or a smaller one that goes the same way.
 pub spec fn is_part_of(part: Change, whole: Change) -> Bool {
   index_of(part) == index_of(whole) and match whole {

@@ -17,7 +17,9 @@ pub fn shorten(edit spans: [Span], amount: Time) {
   prove every i in 0..spans.size { order.has(i) }
   prove every i in order { 0 <= i < spans.size }
   prove every a in 0..order.size {
-    every b in a..order.size { spans[order[a]].priority <= spans[order[b]].priority }
+    every b in a + 1..order.size {
+      gives_before(spans[order[a]], order[a], spans[order[b]], order[b])
+    }
   }
 
   for done, i in order {
@@ -72,11 +74,16 @@ pub spec fn is_cut_of(span: Span, original: Span) -> Bool {
     and original.length - original.spare() <= span.length <= original.length
 }
 
-// No span is shorter than it was while one with a lower priority has time to spare.
+// No span is shorter than it was while one that gives before it has time to spare.
 pub spec fn cut_by_priority(before: [Span], after: [Span]) -> Bool {
   after.size == before.size and every i, span in after {
-    every other in after {
-      if span.length < before[i].length and other.priority < span.priority { other.spare() == 0 }
+    every j, other in after {
+      if span.length < before[i].length and gives_before(other, j, span, i) { other.spare() == 0 }
     }
   }
+}
+
+// The lower priority gives first, and among equals the one with the lower place in line.
+pub spec fn gives_before(span: Span, place: Int, other: Span, other_place: Int) -> Bool {
+  span.priority < other.priority or (span.priority == other.priority and place < other_place)
 }

@@ -4,7 +4,7 @@ part proofs/slot
 
 import ./mirror { is_mirror_of, mirror, mirror_image, mirrored }
 import ./rules
-import ./shorten { cut_from_second }
+import ./shorten { cut_from_second, gives_before }
 import ./span { Span, Time, end_of_time, in_order }
 import ./stretch { Stretch, time_taken }
 
@@ -130,6 +130,7 @@ pub fn Slot.filled_with(self, span: Span) -> List<Span> {
   claim rules.is_lawful(@spans, result, @index, @direction) and result[@index] == span
   claim rules.uses_free_time_first(@spans, result, @index)
   claim rules.follows_priority(@spans, result, @index)
+  claim rules.nearest_gives_first(@spans, result, @index)
   claim rules.stops_when_absorbed(@spans, result, @index)
   claim if @direction is :both and @is_balanced(span) {
     rules.uses_both_sides_first(@spans, result, @index)

@@ -60,7 +60,7 @@ spec fn Slot.shortened_later(self, after: [Span]) -> Bool {
       after[stop - 1].gap_end() == @later.wall
         and every i in @index + 1..stop { after[i].start == after[i - 1].gap_end() }
     })
-    and cut_by_priority_in(@spans, after, @index + 1, stop)
+    and cut_by_priority_in(@spans, after, @index, @index + 1, stop)
 }
 
 // The same, for the spans before the slot.
@@ -74,13 +74,15 @@ spec fn Slot.shortened_earlier(self, after: [Span]) -> Bool {
       after[first].start == end_of_time - @earlier.wall
         and every i in first..@index { after[i].gap_end() == after[i + 1].start }
     })
-    and cut_by_priority_in(@spans, after, first, @index)
+    and cut_by_priority_in(@spans, after, @index, first, @index)
 }
 
-spec fn cut_by_priority_in(before: [Span], after: [Span], from: Int, to: Int) -> Bool {
+// A span's place in line is its distance from the slot.
+spec fn cut_by_priority_in(before: [Span], after: [Span], index: Int, from: Int, to: Int) -> Bool {
   every i in from..to {
     every j in from..to {
-      if after[i].length < before[i].length and after[j].priority < after[i].priority {
+      if after[i].length < before[i].length
+          and gives_before(after[j], (j - index).abs(), after[i], (i - index).abs()) {
         after[j].spare() == 0
       }
     }
