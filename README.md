@@ -59,7 +59,7 @@ These hold for every input. rules.stet has their exact wording.
 - Spans keep their order and their required gaps, and never overlap. Only starts and lengths change.
 - Pinned spans keep their starts, and neighbors on a side that you didn't permit are untouched.
 - No neighbor grows, or goes below its minimum.
-- No neighbor is shortened while there's usable free time on its side of the change. When an unpinned span is lengthened with `:both`, that goes for the free time on both sides.
+- No neighbor is shortened while there's usable free time on its side of the change. When an unpinned span is lengthened with `:both`, that goes for the free time on both sides, and it starts no earlier until the usable free time after it is gone.
 - No neighbor is shortened while a less important one on the same side could still give, or a nearer one that's just as important.
 - A neighbor is pushed only as far as the one beside it forces it. Once one holds its ground, it and all beyond it are untouched.
 - The changed span gets exactly what was asked for, and each effect says what happened to its span.
@@ -68,4 +68,4 @@ These hold for every input. rules.stet has their exact wording.
 
 ## What's only tested
 These are checked by examples, and against a slow model that makes each change one tick at a time.
-- For a span that's lengthened with `:both`, that later free time goes before earlier, and that priorities and ties are followed across the two sides.
+- For a span that's lengthened with `:both`, that priorities and ties are followed across the two sides.

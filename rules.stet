@@ -110,6 +110,15 @@ pub spec fn uses_both_sides_first(before: [Span], after: [Span], index: Int) -> 
   }
 }
 
+// If the changed span starts earlier than it did, no usable free time is left after it.
+pub spec fn uses_later_time_first(before: [Span], after: [Span], index: Int) -> Bool {
+  after.size == before.size and 0 <= index < after.size and every at in index + 1..=after.size {
+    if after[index].start < before[index].start and is_usable(before, at, index) {
+      free_before(after, at) == 0
+    }
+  }
+}
+
 // A neighbor starts later, or ends earlier, only if it's pressed against the span that pushed it.
 // Once one on a side holds its ground, it and all those beyond it are untouched.
 pub spec fn stops_when_absorbed(before: [Span], after: [Span], index: Int) -> Bool {

@@ -133,7 +133,8 @@ pub fn Slot.filled_with(self, span: Span) -> List<Span> {
   claim rules.nearest_gives_first(@spans, result, @index)
   claim rules.stops_when_absorbed(@spans, result, @index)
   claim if @direction is :both and @is_balanced(span) {
-    rules.uses_both_sides_first(@spans, result, @index)
+    rules.uses_later_time_first(@spans, result, @index)
+      and rules.uses_both_sides_first(@spans, result, @index)
   }
 
   var spans = copy @spans
@@ -183,11 +184,13 @@ pub spec fn Slot.has_room_for(self, span: Span) -> Bool {
     and span.gap_end() <= @latest()
 }
 
-// The span needs no more than the free time on either side, or else all of it on both.
+// The span takes all of the free time after it before it starts any earlier, and all of the free
+// time on both sides before it takes more than that on either.
 pub spec fn Slot.is_balanced(self, span: Span) -> Bool {
   over_before = end_of_time - span.start - @earlier.free_limit
   over_after = span.gap_end() - @later.free_limit
-  (over_before <= 0 and over_after <= 0) or (over_before >= 0 and over_after >= 0)
+  (span.start >= @span().start or over_after >= 0)
+    and ((over_before <= 0 and over_after <= 0) or (over_before >= 0 and over_after >= 0))
 }
 
 pub spec fn others_in_order(spans: [Span], index: Int) -> Bool {
