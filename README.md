@@ -60,12 +60,11 @@ These hold for every input. rules.stet has their exact wording.
 - Pinned spans keep their starts, and neighbors on a side that you didn't permit are untouched.
 - No neighbor grows, or goes below its minimum.
 - No neighbor is shortened while there's usable free time on its side of the change. When an unpinned span is lengthened with `:both`, that goes for the free time on both sides, and it starts no earlier until the usable free time after it is gone.
-- No neighbor is shortened while a less important one on the same side could still give, or a nearer one that's just as important.
+- No neighbor is shortened while a less important one on the same side could still give, or a nearer one that's just as important. When an unpinned span is lengthened with `:both`, priority holds across the two sides as well, and in a tie the later side gives first.
 - A neighbor is pushed only as far as the one beside it forces it. Once one holds its ground, it and all beyond it are untouched.
 - The changed span gets exactly what was asked for, and each effect says what happened to its span.
 - A change is refused only if no arrangement within these rules could make it. The change that's offered does fit, and no larger one could.
 - `apply` fails just for an invalid list or index, and never panics or hangs. `:out_of_order` names the first span that starts too early. `:bad_index` holds the index that you gave, and comes only if the list is in order.
 
 ## What's only tested
-These are checked by examples, and against a slow model that makes each change one tick at a time.
-- For a span that's lengthened with `:both`, that priorities and ties are followed across the two sides.
+The wording of `Invalid`'s messages, and a push through a million spans.

@@ -75,7 +75,8 @@ pub fn apply(spans: [Span], change: Change, direction: Direction = :later) -> Ou
   claim if succeeds and result is :fits(now) and change is :lengthen(_, _) and direction is :both {
     was[at].is_pinned
       or (rules.uses_later_time_first(was, now.spans, at)
-        and rules.uses_both_sides_first(was, now.spans, at))
+        and rules.uses_both_sides_first(was, now.spans, at)
+        and rules.follows_priority_across(was, now.spans, at))
   }
 
   // An offer is a smaller change, and no arrangement of the spans could make a larger one.

@@ -157,6 +157,24 @@ test "among equal priorities the nearest span gives first, on either side" {
   expect times(apply(spans, :lengthen(2, by: 13), :earlier))[..3] == [(0, 17), (17, 27), (27, 60)]
 }
 
+test "priorities take turns across the sides, and in a tie even the furthest later span goes first" {
+  priorities = [Int.min_value(), 0, 0, Int.max_value(), 0]
+  var spans = List.filled_by(5, i => {
+    Span { start: i * 20, length: 20, min_length: 10, priority: priorities[i] }
+  })
+
+  spans.push(Span { start: 100, length: 0, is_pinned: true })
+  (by, lengths) = each(
+    (3, [17, 20, 23, 20, 20]),
+    (13, [10, 20, 33, 20, 17]),
+    (23, [10, 17, 43, 20, 10]),
+    (33, [10, 10, 53, 17, 10]),
+  )
+
+  expect revision(apply(spans, :lengthen(2, by), :both)).spans[..5].map(span => Int(span.length))
+    == lengths
+}
+
 test "a pinned span grows only at its end" {
   expect times(apply(morning, :lengthen(0, by: 40), :both))[0] == (540, 630)
   expect apply(morning, :lengthen(0, by: 41), :both) == :no_room(:lengthen(0, by: 40))

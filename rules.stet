@@ -82,7 +82,7 @@ spec fn free_before(spans: [Span], at: Int) -> Int {
 
 // Whether the free time before the span at `at` could be brought next to the changed span, by
 // sliding everything between them.
-spec fn is_usable(spans: [Span], at: Int, index: Int) -> Bool {
+pub spec fn is_usable(spans: [Span], at: Int, index: Int) -> Bool {
   every i, span in spans { not (span.is_pinned and (index < i < at or at <= i < index)) }
 }
 
@@ -161,6 +161,20 @@ pub spec fn nearest_gives_first(before: [Span], after: [Span], index: Int) -> Bo
     every j, other in after {
       is_nearer = index < j < i or i < j < index
       if is_nearer and span.length < before[i].length and other.priority == span.priority {
+        other.length == shortest(before[j])
+      }
+    }
+  }
+}
+
+// If a neighbor was shortened, each less important one that could have helped on the other side is
+// at its minimum. Of two that are equally important, the one after the changed span gives first.
+pub spec fn follows_priority_across(before: [Span], after: [Span], index: Int) -> Bool {
+  after.size == before.size and every i, span in after {
+    every j, other in after {
+      gives_first = (j < index < i and other.priority < span.priority)
+        or (i < index < j and other.priority <= span.priority)
+      if gives_first and span.length < before[i].length and is_usable(before, j + 1, index) {
         other.length == shortest(before[j])
       }
     }

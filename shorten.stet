@@ -1,5 +1,7 @@
 // Decides which spans give up time when free time has run out.
 
+part proofs/shorten
+
 import ./span { Span, Time }
 
 // Takes `amount` off the spans' lengths in all. The lowest priority gives all that it can before
@@ -10,6 +12,7 @@ pub fn shorten(edit spans: [Span], amount: Time) {
   claim every i, span in spans { is_cut_of(span, (old spans)[i]) }
   claim if amount == 0 { spans == old spans }
   claim cut_by_priority(old spans, spans)
+  claim cut_as_far_as(old spans, spans, amount) by { amount_tells_who_gave(old spans, spans) }
 
   if amount == 0 { return }
   var order = List.filled_by(spans.size, i => i), left: Time = amount
@@ -44,6 +47,7 @@ pub fn cut_from_second(first: [Span], second: [Span], amount: Time) -> Time {
   proved require amount <= first.sum(span => span.spare()) + second.sum(span => span.spare())
   claim result <= min(amount, second.sum(span => span.spare()))
   claim amount - result <= first.sum(span => span.spare())
+  claim is_fair_split(first, amount - result, second, result)
 
   var spans = first + second
   shorten(edit spans, amount)
@@ -65,6 +69,7 @@ pub fn cut_from_second(first: [Span], second: [Span], amount: Time) -> Time {
     total += span.length - spans[first.size + at].length
   }
 
+  proof halves_split_fairly(first, cut_first, second, cut)
   total
 }
 
@@ -86,4 +91,47 @@ pub spec fn cut_by_priority(before: [Span], after: [Span]) -> Bool {
 // The lower priority gives first, and among equals the one with the lower place in line.
 pub spec fn gives_before(span: Span, place: Int, other: Span, other_place: Int) -> Bool {
   span.priority < other.priority or (span.priority == other.priority and place < other_place)
+}
+
+// The time that the spans with a lower priority than this can spare.
+pub spec fn spare_below(spans: [Span], priority: Int) -> Int {
+  spans.sum(span => if span.priority < priority { span.spare() } else { 0 })
+}
+
+// A cut of `amount` takes more than all of the lower priorities can spare.
+pub spec fn reaches(spans: [Span], amount: Int, priority: Int) -> Bool {
+  amount > spare_below(spans, priority)
+}
+
+// A cut of `amount` takes all that this priority and the lower ones can spare.
+pub spec fn exhausts(spans: [Span], amount: Int, priority: Int) -> Bool {
+  amount >= spare_below(spans, priority + 1)
+}
+
+// A span gave only if the cut reaches its priority, and gave all that it could if the cut exhausts
+// it.
+pub spec fn cut_as_far_as(before: [Span], after: [Span], amount: Int) -> Bool {
+  after.size == before.size and every i, span in after {
+    (if span.length < before[i].length { reaches(before, amount, before[i].priority) })
+      and if exhausts(before, amount, before[i].priority) { span.spare() == 0 }
+  }
+}
+
+// Neither list's share reaches a priority until the other's has exhausted the lower ones. In a tie,
+// `first` gives first.
+pub spec fn is_fair_split(
+  first: [Span],
+  from_first: Int,
+  second: [Span],
+  from_second: Int,
+) -> Bool {
+  every a in first {
+    every b in second {
+      if b.priority < a.priority {
+        not reaches(first, from_first, a.priority) or exhausts(second, from_second, b.priority)
+      } else {
+        not reaches(second, from_second, b.priority) or exhausts(first, from_first, a.priority)
+      }
+    }
+  }
 }

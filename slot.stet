@@ -4,7 +4,7 @@ part proofs/slot
 
 import ./mirror { is_mirror_of, mirror, mirror_image, mirrored }
 import ./rules
-import ./shorten { cut_from_second, gives_before }
+import ./shorten { cut_from_second, exhausts, gives_before, is_fair_split, reaches }
 import ./span { Span, Time, end_of_time, in_order }
 import ./stretch { Stretch, time_taken }
 
@@ -94,7 +94,9 @@ pub fn Slot.largest_growth(self) -> Time {
 // The span once it has been lengthened.
 pub fn Slot.grown(self, by: Time) -> Span {
   proved require in_order(@spans) and by <= @largest_growth()
-  claim if @direction is :both and not @span().is_pinned { @is_balanced(result) }
+  claim if @direction is :both and not @span().is_pinned {
+    @is_balanced(result) and @is_fair(result)
+  }
 
   span = @span()
   Span { ..span, start: span.start - @growth_at_start(by), length: span.length + by }
@@ -137,12 +139,17 @@ pub fn Slot.filled_with(self, span: Span) -> List<Span> {
       and rules.uses_both_sides_first(@spans, result, @index)
   }
 
+  claim if @direction is :both and @is_fair(span) {
+    rules.follows_priority_across(@spans, result, @index)
+  }
+
   var spans = copy @spans
   spans[@index] = span
   @push_earlier(edit spans)
   @push_later(edit spans)
   proof later_ones_are_untouched(self, spans)
   proof earlier_ones_are_untouched(self, spans)
+  proof sides_take_turns(self, spans)
   spans
 }
 
@@ -150,7 +157,7 @@ fn Slot.push_later(self, edit spans: [Span]) {
   proved require spans.size == @spans.size and spans[@index].gap_end() <= @latest()
   proved require every i in @index + 1..spans.size { spans[i] == @spans[i] }
   claim every i in 0..=@index { spans[i] == (old spans)[i] }
-  claim @gave_way_later(spans) and @shortened_later(spans)
+  claim @gave_way_later(spans) and @shortened_later(spans) and @cut_later(spans)
 
   pushed = @later.pushed_to(spans[@index].gap_end())
   for at, span in pushed { spans[@index + 1 + at] = span }
@@ -165,7 +172,7 @@ fn Slot.push_earlier(self, edit spans: [Span]) {
   proved require spans.size == @spans.size and spans[@index].start >= @earliest()
   proved require every i in 0..@index { spans[i] == @spans[i] }
   claim every i in @index..spans.size { spans[i] == (old spans)[i] }
-  claim @gave_way_earlier(spans) and @shortened_earlier(spans)
+  claim @gave_way_earlier(spans) and @shortened_earlier(spans) and @cut_earlier(spans)
 
   pushed = @earlier.pushed_to(mirror(spans[@index].start))
   for at, image in pushed { spans[@index - 1 - at] = mirror_image(image) }
@@ -191,6 +198,14 @@ pub spec fn Slot.is_balanced(self, span: Span) -> Bool {
   over_after = span.gap_end() - @later.free_limit
   (span.start >= @span().start or over_after >= 0)
     and ((over_before <= 0 and over_after <= 0) or (over_before >= 0 and over_after >= 0))
+}
+
+// What the span takes beyond the free time is split between the two sides by priority.
+pub spec fn Slot.is_fair(self, span: Span) -> Bool {
+  from_later = @later.cut_for(span.gap_end())
+  from_earlier = @earlier.cut_for(end_of_time - span.start)
+  (from_later == 0 and from_earlier == 0)
+    or is_fair_split(@later.spans, from_later, @earlier.spans, from_earlier)
 }
 
 pub spec fn others_in_order(spans: [Span], index: Int) -> Bool {

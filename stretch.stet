@@ -1,6 +1,6 @@
 // The spans that a push can reach, and how they give way to it.
 
-import ./shorten { cut_by_priority, is_cut_of, shorten }
+import ./shorten { cut_as_far_as, cut_by_priority, is_cut_of, shorten }
 import ./span { Span, Time, in_order }
 
 // Spans in the order that a push meets them, and the wall that they can't be pushed past.
@@ -36,6 +36,7 @@ pub fn Stretch.new(take spans: List<Span>, wall: Time) -> Stretch {
 pub fn Stretch.pushed_to(self, edge: Time) -> List<Span> {
   proved require edge <= @limit
   claim gave_way(@spans, result, edge, @wall) and cut_by_priority(@spans, result)
+  claim cut_as_far_as(@spans, result, @cut_for(edge))
   claim if edge <= @free_limit {
     every i, span in result { span.length == @spans[i].length }
   }
@@ -75,6 +76,9 @@ pub fn Stretch.pushed_to(self, edge: Time) -> List<Span> {
 
   spans
 }
+
+// How much a push to `edge` has to take off the spans' lengths.
+pub spec fn Stretch.cut_for(self, edge: Int) -> Int { max(edge - @free_limit, 0) }
 
 // The time that spans and their gaps take when there's no free time between them.
 pub spec fn time_taken(spans: [Span]) -> Int { spans.sum(span => span.length + span.gap_after) }

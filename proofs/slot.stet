@@ -77,6 +77,27 @@ spec fn Slot.shortened_earlier(self, after: [Span]) -> Bool {
     and cut_by_priority_in(@spans, after, @index, first, @index)
 }
 
+// Which priorities gave after the slot follows from how much was cut there.
+spec fn Slot.cut_later(self, after: [Span]) -> Bool {
+  amount = @later.cut_for(after[@index].gap_end())
+  every i in @index + 1..@index + 1 + @later.spans.size {
+    gave_its_part(@spans[i], after[i], @later, amount)
+  }
+}
+
+// The same, before the slot.
+spec fn Slot.cut_earlier(self, after: [Span]) -> Bool {
+  amount = @earlier.cut_for(end_of_time - after[@index].start)
+  every i in @index - @earlier.spans.size..@index {
+    gave_its_part(@spans[i], after[i], @earlier, amount)
+  }
+}
+
+spec fn gave_its_part(was: Span, now: Span, stretch: Stretch, amount: Int) -> Bool {
+  (if now.length < was.length { reaches(stretch.spans, amount, was.priority) })
+    and if exhausts(stretch.spans, amount, was.priority) { now.spare() == 0 }
+}
+
 // A span's place in line is its distance from the slot.
 spec fn cut_by_priority_in(before: [Span], after: [Span], index: Int, from: Int, to: Int) -> Bool {
   every i in from..to {
@@ -118,6 +139,53 @@ proof fn earlier_ones_are_untouched(slot: Slot, after: [Span]) {
       every j in 0..=i { after[j] == slot.spans[j] }
     }
   }
+}
+
+// A fair split between the two stretches puts the neighbors on both sides in one line.
+proof fn sides_take_turns(slot: Slot, after: [Span]) {
+  require slot.gave_way_later(after), slot.gave_way_earlier(after)
+  require slot.cut_later(after), slot.cut_earlier(after)
+  require slot.shortened_later(after), slot.shortened_earlier(after)
+  claim if slot.direction is :both and slot.is_fair(after[slot.index]) {
+    rules.follows_priority_across(slot.spans, after, slot.index)
+  }
+
+  if slot.direction is :both and slot.is_fair(after[slot.index]) {
+    first = slot.index - slot.earlier.spans.size
+    stop = slot.index + 1 + slot.later.spans.size
+    prove every i in first..slot.index {
+      every j in slot.index + 1..stop { take_turns(slot.spans, after, i, j) }
+    } by {
+      pair_takes_turns(slot, after, i, j)
+    }
+
+    prove every j in 0..first { not rules.is_usable(slot.spans, j + 1, slot.index) }
+    prove every j in stop..after.size { not rules.is_usable(slot.spans, j + 1, slot.index) }
+  }
+}
+
+// Of a span before the slot and one after it, the one that gives second waited for the other.
+spec fn take_turns(before: [Span], after: [Span], early: Int, late: Int) -> Bool {
+  (first, second) = if before[early].priority < before[late].priority {
+    (early, late)
+  } else {
+    (late, early)
+  }
+
+  after[first].spare() == 0 or after[second].length == before[second].length
+}
+
+proof fn pair_takes_turns(slot: Slot, after: [Span], early: Int, late: Int) {
+  require slot.gave_way_later(after), slot.gave_way_earlier(after)
+  require slot.cut_later(after), slot.cut_earlier(after)
+  require slot.shortened_later(after), slot.shortened_earlier(after)
+  require slot.is_fair(after[slot.index])
+  require slot.index - slot.earlier.spans.size <= early < slot.index
+  require slot.index < late <= slot.index + slot.later.spans.size
+  claim take_turns(slot.spans, after, early, late)
+
+  prove slot.earlier.spans[slot.index - 1 - early].priority == slot.spans[early].priority
+  prove slot.later.spans[late - slot.index - 1].priority == slot.spans[late].priority
 }
 
 // However the neighbors are arranged within the rules, the slot's span stays inside its limits.
