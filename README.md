@@ -61,6 +61,7 @@ These hold for every input. rules.stet has their exact wording.
 - No neighbor grows, or goes below its minimum.
 - No neighbor is shortened while there's usable free time on its side of the change. When an unpinned span is lengthened with `:both`, that goes for the free time on both sides, and it starts no earlier until the usable free time after it is gone.
 - No neighbor is shortened while a less important one on the same side could still give, or a nearer one that's just as important. When an unpinned span is lengthened with `:both`, priority holds across the two sides as well, and in a tie the later side gives first.
+- No neighbor is shortened if any arrangement that keeps order, gaps, pins, minimums and your direction could make the change by shortening only less important ones, or none.
 - A neighbor is pushed only as far as the one beside it forces it. Once one holds its ground, it and all beyond it are untouched.
 - The changed span gets exactly what was asked for, and each effect says what happened to its span.
 - A change is refused only if no arrangement within these rules could make it. The change that's offered does fit, and no larger one could.

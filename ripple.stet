@@ -79,6 +79,16 @@ pub fn apply(spans: [Span], change: Change, direction: Direction = :later) -> Ou
         and rules.follows_priority_across(was, now.spans, at))
   }
 
+  // No span loses time if the change could have been made at the cost of less important ones alone,
+  // or at no cost. This doesn't depend on what the rules above count as usable.
+  claim if succeeds and result is :fits(now) {
+    every other: List<Span> {
+      if rules.makes(other, was, change, direction) {
+        rules.is_no_kinder(other, was, now.spans, at)
+      }
+    }
+  }
+
   // An offer is a smaller change, and no arrangement of the spans could make a larger one.
   claim if succeeds and result is :no_room(offer) {
     if offer is some(smaller) {
@@ -112,6 +122,7 @@ pub fn apply(spans: [Span], change: Change, direction: Direction = :later) -> Ou
   if largest != change { return :no_room(largest) }
 
   after = slot.filled_with(changed_span(slot, change))
+  proof rules.no_arrangement_is_kinder(was, after, change, direction)
   var effects = List.filled_by(after.size, i => effect(before[i], after[i]))
   if is_insert { effects[index] = :inserted }
   :fits(Revision { spans: after, effects })

@@ -4,6 +4,8 @@
 // `before` is the agenda with any inserted span already in its place, so that it lines up with
 // `after`. `index` is the position of the span that the change is about.
 
+part proofs/rules
+
 import ./ripple { Change, Direction, Effect, Span }
 
 spec fn shortest(span: Span) -> Int { span.min_length else span.length }
@@ -199,6 +201,17 @@ pub spec fn makes(after: [Span], before: [Span], change: Change, direction: Dire
   0 <= index < before.size
     and is_lawful(before, after, index, direction)
     and is_as_asked(before[index], after[index], change, direction)
+}
+
+// For each neighbor that `after` shortens, `other` shortens one that's at least as important.
+pub spec fn is_no_kinder(other: [Span], before: [Span], after: [Span], index: Int) -> Bool {
+  other.size == after.size == before.size and every i, span in after {
+    if i != index and span.length < before[i].length {
+      any j in 0..other.size {
+        j != index and other[j].length < before[j].length and before[j].priority >= span.priority
+      }
+    }
+  }
 }
 
 // Each effect says what happened to its span.
