@@ -64,6 +64,7 @@ These hold for every input. rules.stet has their exact wording.
 - No neighbor is shortened if any arrangement that keeps order, gaps, pins, minimums and your direction could make the change by shortening only less important ones, or none.
 - A neighbor is pushed only as far as the one beside it forces it. Once one holds its ground, it and all beyond it are untouched.
 - The changed span gets exactly what was asked for, and each effect says what happened to its span.
+- These rules leave nothing open. When a change fits, only one agenda follows them all, and that's the one you get.
 - A change is refused only if no arrangement within these rules could make it. The change that's offered does fit, and no larger one could.
 - `apply` fails just for an invalid list or index, and never panics or hangs. `:out_of_order` names the first span that starts too early. `:bad_index` holds the index that you gave, and comes only if the list is in order.
 

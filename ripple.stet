@@ -79,6 +79,13 @@ pub fn apply(spans: [Span], change: Change, direction: Direction = :later) -> Ou
         and rules.follows_priority_across(was, now.spans, at))
   }
 
+  // Those rules leave nothing open, so no other answer could meet them.
+  claim if succeeds and result is :fits(now) {
+    every other: List<Span> {
+      rules.is_by_the_rules(was, other, change, direction) == (other == now.spans)
+    }
+  }
+
   // No span loses time if the change could have been made at the cost of less important ones alone,
   // or at no cost. This doesn't depend on what the rules above count as usable.
   claim if succeeds and result is :fits(now) {
@@ -122,6 +129,7 @@ pub fn apply(spans: [Span], change: Change, direction: Direction = :later) -> Ou
   if largest != change { return :no_room(largest) }
 
   after = slot.filled_with(changed_span(slot, change))
+  proof rules.only_one_answer(was, after, change, direction)
   proof rules.no_arrangement_is_kinder(was, after, change, direction)
   var effects = List.filled_by(after.size, i => effect(before[i], after[i]))
   if is_insert { effects[index] = :inserted }

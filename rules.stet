@@ -203,6 +203,30 @@ pub spec fn makes(after: [Span], before: [Span], change: Change, direction: Dire
     and is_as_asked(before[index], after[index], change, direction)
 }
 
+// `after` makes the change, and follows every rule above on who gives way.
+pub spec fn is_by_the_rules(
+  before: [Span],
+  after: [Span],
+  change: Change,
+  direction: Direction,
+) -> Bool {
+  index = index_of(change)
+  makes(after, before, change, direction)
+    and uses_free_time_first(before, after, index)
+    and follows_priority(before, after, index)
+    and nearest_gives_first(before, after, index)
+    and stops_when_absorbed(before, after, index)
+    and if grows_both_ways(before[index], change, direction) {
+      uses_later_time_first(before, after, index)
+        and uses_both_sides_first(before, after, index)
+        and follows_priority_across(before, after, index)
+    }
+}
+
+spec fn grows_both_ways(span: Span, change: Change, direction: Direction) -> Bool {
+  change is :lengthen(_, _) and direction is :both and not span.is_pinned
+}
+
 // For each neighbor that `after` shortens, `other` shortens one that's at least as important.
 pub spec fn is_no_kinder(other: [Span], before: [Span], after: [Span], index: Int) -> Bool {
   other.size == after.size == before.size and every i, span in after {

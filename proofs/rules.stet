@@ -1,6 +1,7 @@
 // Shows that an agenda that follows the rules shortens no span needlessly. If it shortens one, then
 // that side is packed, and its less important spans are at their minimums. So an arrangement that
-// shortened only those would leave less room for the changed span.
+// shortened only those would leave less room for the changed span. The same argument shows that
+// only one agenda follows the rules.
 
 part of rules
 
@@ -10,6 +11,7 @@ pub proof fn no_arrangement_is_kinder(
   change: Change,
   direction: Direction,
 ) {
+  require in_order_up_to(before, index_of(change))
   require is_by_the_rules(before, after, change, direction)
   claim every other: List<Span> {
     if makes(other, before, change, direction) {
@@ -20,25 +22,9 @@ pub proof fn no_arrangement_is_kinder(
   }
 }
 
-pub spec fn is_by_the_rules(
-  before: [Span],
-  after: [Span],
-  change: Change,
-  direction: Direction,
-) -> Bool {
-  index = index_of(change)
-  makes(after, before, change, direction)
-    and (every i in 1..index { ends_at(before[i - 1]) <= before[i].start })
-    and uses_free_time_first(before, after, index)
-    and follows_priority(before, after, index)
-    and stops_when_absorbed(before, after, index)
-    and if grows_both_ways(before[index], change, direction) {
-      uses_both_sides_first(before, after, index) and follows_priority_across(before, after, index)
-    }
-}
-
-spec fn grows_both_ways(span: Span, change: Change, direction: Direction) -> Bool {
-  change is :lengthen(_, _) and direction is :both and not span.is_pinned
+// This holds even if the span at `index` was just inserted on top of its neighbors.
+pub spec fn in_order_up_to(spans: [Span], index: Int) -> Bool {
+  index <= spans.size and every i in 1..index { ends_at(spans[i - 1]) <= spans[i].start }
 }
 
 proof fn is_not_kinder(
@@ -48,6 +34,7 @@ proof fn is_not_kinder(
   change: Change,
   direction: Direction,
 ) {
+  require in_order_up_to(before, index_of(change))
   require is_by_the_rules(before, after, change, direction), makes(other, before, change, direction)
   claim is_no_kinder(other, before, after, index_of(change))
 
@@ -76,6 +63,7 @@ proof fn cannot_be_spared(
   direction: Direction,
   cut: Int,
 ) {
+  require in_order_up_to(before, index_of(change))
   require is_by_the_rules(before, after, change, direction), makes(other, before, change, direction)
   require 0 <= cut < after.size, cut != index_of(change), after[cut].length < before[cut].length
   claim not spares(other, before, index_of(change), after[cut].priority)
@@ -104,7 +92,7 @@ proof fn shortened_is_in_reach(
   cut: Int,
 ) {
   require is_lawful(before, after, index, direction), stops_when_absorbed(before, after, index)
-  require every i in 1..index { ends_at(before[i - 1]) <= before[i].start }
+  require in_order_up_to(before, index)
   require 0 <= cut < after.size, cut != index, after[cut].length < before[cut].length
   claim is_usable(before, cut + 1, index)
 
@@ -131,7 +119,14 @@ spec fn is_tighter(
   }
 }
 
-// Works back from the wall after the changed span.
+spec fn is_cut_further(after: [Span], other: [Span], before: [Span], index: Int, cut: Int) -> Bool {
+  0 <= cut < min(after.size, other.size)
+    and after[cut].length < other[cut].length
+    and is_usable(before, cut + 1, index)
+}
+
+// Works back from the wall after the changed span. If `cut` isn't `index`, it's a neighbor that's
+// shorter in `after`, which leaves strictly more room.
 proof fn ends_no_later(
   other: [Span],
   before: [Span],
@@ -144,9 +139,7 @@ proof fn ends_no_later(
   require is_lawful(before, after, index, direction), is_lawful(before, other, index, direction)
   require 0 <= index < at <= after.size, is_usable(before, at, index)
   require is_tighter(after, other, before, index, index + 1, after.size + 1)
-  require 0 <= cut < after.size,
-    after[cut].length < other[cut].length,
-    is_usable(before, cut + 1, index)
+  require cut == index or is_cut_further(after, other, before, index, cut)
   decreases after.size - at
   claim ends_at(other[at - 1]) + (if at <= cut { 1 } else { 0 }) <= ends_at(after[at - 1])
 
@@ -168,12 +161,117 @@ proof fn starts_no_earlier(
   require is_lawful(before, after, index, direction), is_lawful(before, other, index, direction)
   require 0 <= at <= index < after.size, is_usable(before, at, index)
   require is_tighter(after, other, before, index, 0, index + 1)
-  require 0 <= cut < after.size,
-    after[cut].length < other[cut].length,
-    is_usable(before, cut + 1, index)
+  require cut == index or is_cut_further(after, other, before, index, cut)
   claim after[at].start + (if cut < at { 1 } else { 0 }) <= other[at].start
 
   if at > 0 and not before[at - 1].is_pinned {
     starts_no_earlier(other, before, after, index, direction, cut, at - 1)
   }
+}
+
+pub proof fn only_one_answer(before: [Span], after: [Span], change: Change, direction: Direction) {
+  require in_order_up_to(before, index_of(change))
+  require is_by_the_rules(before, after, change, direction)
+  claim every other: List<Span> {
+    if is_by_the_rules(before, other, change, direction) { other == after }
+  } by {
+    answers_agree(other, before, after, change, direction)
+  }
+}
+
+proof fn answers_agree(
+  other: [Span],
+  before: [Span],
+  after: [Span],
+  change: Change,
+  direction: Direction,
+) {
+  require in_order_up_to(before, index_of(change))
+  require is_by_the_rules(before, after, change, direction)
+  require is_by_the_rules(before, other, change, direction)
+  claim other == after
+
+  index = index_of(change)
+  prove every i in 0..after.size { other[i].length == after[i].length } by {
+    is_no_shorter(other, before, after, change, direction, i)
+    is_no_shorter(after, before, other, change, direction, i)
+  }
+
+  starts_no_sooner(other, before, after, change, direction)
+  starts_no_sooner(after, before, other, change, direction)
+  prove every i in 0..after.size { other[i] == after[i] } by {
+    starts_agree(other, before, after, index, i)
+  }
+}
+
+// If it were shorter in `after`, those that give before it would be at their minimums there, and
+// those that give after it would be whole in `other`.
+proof fn is_no_shorter(
+  other: [Span],
+  before: [Span],
+  after: [Span],
+  change: Change,
+  direction: Direction,
+  cut: Int,
+) {
+  require in_order_up_to(before, index_of(change)), 0 <= cut < after.size
+  require is_by_the_rules(before, after, change, direction)
+  require is_by_the_rules(before, other, change, direction)
+  claim after[cut].length >= other[cut].length
+
+  index = index_of(change)
+  if cut != index and after[cut].length < other[cut].length {
+    shortened_is_in_reach(before, after, index, direction, cut)
+    both_ways = grows_both_ways(before[index], change, direction)
+    prove every j in 0..after.size {
+      if j != index
+          and (both_ways or (j > index) == (cut > index))
+          and is_usable(before, j + 1, index) {
+        after[j].length <= other[j].length
+      }
+    }
+
+    if both_ways or cut > index {
+      prove is_tighter(after, other, before, index, index + 1, after.size + 1)
+      ends_no_later(other, before, after, index, direction, cut, index + 1)
+    }
+
+    if both_ways or cut < index {
+      prove is_tighter(after, other, before, index, 0, index + 1)
+      starts_no_earlier(other, before, after, index, direction, cut, index)
+    }
+  }
+}
+
+// The changed span only starts earlier once it has been packed against the wall after it.
+proof fn starts_no_sooner(
+  other: [Span],
+  before: [Span],
+  after: [Span],
+  change: Change,
+  direction: Direction,
+) {
+  require is_by_the_rules(before, after, change, direction), makes(other, before, change, direction)
+  require every i in 0..after.size { other[i].length == after[i].length }
+  claim after[index_of(change)].start >= other[index_of(change)].start
+
+  index = index_of(change)
+  if after[index].start < other[index].start {
+    prove is_tighter(after, other, before, index, index + 1, after.size + 1)
+    ends_no_later(other, before, after, index, direction, index, index + 1)
+  }
+}
+
+proof fn starts_agree(other: [Span], before: [Span], after: [Span], index: Int, at: Int) {
+  require stops_when_absorbed(before, after, index), stops_when_absorbed(before, other, index)
+  require every i, span in after {
+    other[i].length == span.length and other[i].has_settings_of(span)
+  }
+
+  require other[index].start == after[index].start, 0 <= at < after.size
+  decreases (at - index).abs()
+  claim other[at].start == after[at].start
+
+  if at > index { starts_agree(other, before, after, index, at - 1) }
+  if at < index { starts_agree(other, before, after, index, at + 1) }
 }
