@@ -5,11 +5,12 @@ import ripple { Span }
 
 const count = 1_000_000
 const middle = count / 2
+const priorities = 1009
 
 fn main() {
   // Each span has 1 free after it and 4 to spare.
   var spans = List.filled_by(count, i => {
-    Span { start: i * 11, length: 10, min_length: 6, priority: i * 7919 % 1009 }
+    Span { start: i * 11, length: 10, min_length: 6, priority: i * 7919 % priorities }
   })
 
   spans.push(Span { start: count * 11, length: 0, is_pinned: true })
@@ -25,4 +26,17 @@ fn main() {
 
   if revision.spans[middle].length != 10 + by { panic("the span should have grown as asked") }
   if revision.spans.sum(span => span.length) != count * 11 { panic("no time should be left free") }
+
+  // The free time gave `count`. The rest comes from each priority in turn: first from the spans
+  // after the middle, and then from those before it, nearest first.
+  var lines = List.filled(priorities, List<Int>()), left = by - count
+  for i in middle + 1..count { lines[spans[i].priority].push(i) }
+  for i in reverse 0..middle { lines[spans[i].priority].push(i) }
+  for line in lines {
+    for i in line {
+      cut = min(left, 4)
+      left -= cut
+      if revision.spans[i].length != 10 - cut { panic("span {i} should have given {cut}") }
+    }
+  }
 }

@@ -1,6 +1,7 @@
 // Compares the package with a slow model that makes each change one tick at a time. The model is
 // written from the spec's words, and shares no code with the package.
 
+import random
 import ripple { Change, Direction, Effect, Outcome, Revision, Span, apply }
 
 table Side | step: Int {
@@ -199,6 +200,7 @@ test "changes at the end of time agree with the model" (
   shapes: List<Shape>,
   by: Amount,
   free: Few,
+  added: Shape,
 ) {
   var spans = laid_out(shapes)
   last = spans.last() else return
@@ -206,6 +208,25 @@ test "changes at the end of time agree with the model" (
   for edit span in spans { span.start += shift }
   for index in 0..spans.size {
     expect_as_modeled(spans, index, :move(index, by))
+    expect_as_modeled(spans, index, :move(index, -by))
     expect_as_modeled(spans, index, :lengthen(index, by))
   }
+
+  span = added.at(Int.max_value() - by - added.at(0).gap_end())
+  for index in 0..=spans.size { expect_as_modeled(spans, index, :insert(index, span)) }
+}
+
+// Generated agendas are short and full of pins. Here one push reaches hundreds of spans, whose
+// priorities tie often and lie far apart, so the sort has real work to do.
+test "a long push agrees with the model" {
+  var rng = random.new(each(1..4)), spans = List<Span>()
+  priorities = [Int.min_value(), -70_000, -1, 0, 1, 300, Int.max_value()]
+  for i in 0..300 {
+    priority = priorities[rng.below(priorities.size)]
+    spans.push(Span { start: i * 3, length: 3, min_length: 1 + rng.below(3), priority })
+  }
+
+  spans.push(Span { start: 900, length: 0, is_pinned: true })
+  index = rng.between(100, 200)
+  expect_as_modeled(spans, index, :lengthen(index, by: each(20, 70, 200)))
 }
