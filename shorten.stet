@@ -56,15 +56,13 @@ pub fn cut_from_second(first: [Span], second: [Span], amount: Time) -> Time {
   prove every i, span in cut { is_cut_of(span, second[i]) }
   prove every i, span in cut_first { is_cut_of(span, first[i]) }
   prove second.sum(span => span.length) - cut.sum(span => span.length) <= amount
-  prove every i in 0..=second.size {
-    cut[i..].sum(span => span.length) <= second[i..].sum(span => span.length)
-  }
 
   var total = 0
   for at, span in second {
     invariant total >= 0
     invariant total == second[..at].sum(each => each.length) - cut[..at].sum(each => each.length)
 
+    proof prefix_loses_no_more(second, cut, at + 1)
     prove total + span.length - cut[at].length <= amount
     total += span.length - spans[first.size + at].length
   }

@@ -11,6 +11,14 @@ spec fn time_lost(before: [Span], after: [Span]) -> Int {
   before.sum(span => span.length) - after.sum(span => span.length)
 }
 
+proof fn prefix_loses_no_more(before: [Span], after: [Span], count: Int) {
+  require are_cuts_of(after, before), 0 <= count <= before.size
+  decreases before.size - count
+  claim time_lost(before[..count], after[..count]) <= time_lost(before, after)
+
+  if count < before.size { prefix_loses_no_more(before, after, count + 1) }
+}
+
 // Some span with at least this priority was shortened.
 spec fn gave_from(before: [Span], after: [Span], priority: Int) -> Bool {
   after.size == before.size and any i in 0..after.size {
