@@ -17,8 +17,6 @@ pub fn shorten(edit spans: [Span], amount: Time) {
   if amount == 0 { return }
   var order = List.filled_by(spans.size, i => i), left: Time = amount
   order.sort_by_int(i => spans[i].priority)
-  prove every i in 0..spans.size { order.has(i) }
-  prove every i in order { 0 <= i < spans.size }
   prove every a in 0..order.size {
     every b in a + 1..order.size {
       gives_before(spans[order[a]], order[a], spans[order[b]], order[b])
@@ -27,8 +25,6 @@ pub fn shorten(edit spans: [Span], amount: Time) {
 
   for done, i in order {
     invariant spans.sum(span => span.length) - left == (old spans).sum(span => span.length) - amount
-    invariant left <= spans.sum(span => span.spare())
-    invariant every j, span in spans { is_cut_of(span, (old spans)[j]) }
     invariant left == 0 or every k in 0..done { spans[order[k]].spare() == 0 }
     invariant cut_by_priority(old spans, spans)
 

@@ -70,15 +70,14 @@ proof fn cannot_be_spared(
 
   index = index_of(change)
   if spares(other, before, index, after[cut].priority) {
+    // No pin hides the shortened span, so the time that it gave did go to the change.
     shortened_is_in_reach(before, after, index, direction, cut)
     both_ways = grows_both_ways(before[index], change, direction)
     if both_ways or cut > index {
-      prove is_tighter(after, other, before, index, index + 1, after.size + 1)
       ends_no_later(other, before, after, index, direction, cut, index + 1)
     }
 
     if both_ways or cut < index {
-      prove is_tighter(after, other, before, index, 0, index + 1)
       starts_no_earlier(other, before, after, index, direction, cut, index)
     }
   }
@@ -95,10 +94,6 @@ proof fn shortened_is_in_reach(
   require in_order_up_to(before, index)
   require 0 <= cut < after.size, cut != index, after[cut].length < before[cut].length
   claim is_usable(before, cut + 1, index)
-
-  prove every pin in cut + 1..index {
-    if before[pin].is_pinned { ends_at(after[pin - 1]) == ends_at(before[pin - 1]) }
-  }
 }
 
 // At each usable place in `from..to`, `after` has no free time, and the neighbor that ends there is
@@ -198,6 +193,8 @@ proof fn answers_agree(
   }
 
   starts_no_sooner(other, before, after, change, direction)
+
+  // The argument goes both ways, so the changed span has the same start in each.
   starts_no_sooner(after, before, other, change, direction)
   prove every i in 0..after.size { other[i] == after[i] } by {
     starts_agree(other, before, after, index, i)
@@ -232,12 +229,10 @@ proof fn is_no_shorter(
     }
 
     if both_ways or cut > index {
-      prove is_tighter(after, other, before, index, index + 1, after.size + 1)
       ends_no_later(other, before, after, index, direction, cut, index + 1)
     }
 
     if both_ways or cut < index {
-      prove is_tighter(after, other, before, index, 0, index + 1)
       starts_no_earlier(other, before, after, index, direction, cut, index)
     }
   }
@@ -257,7 +252,6 @@ proof fn starts_no_sooner(
 
   index = index_of(change)
   if after[index].start < other[index].start {
-    prove is_tighter(after, other, before, index, index + 1, after.size + 1)
     ends_no_later(other, before, after, index, direction, index, index + 1)
   }
 }

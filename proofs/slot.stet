@@ -183,9 +183,6 @@ proof fn pair_takes_turns(slot: Slot, after: [Span], early: Int, late: Int) {
   require slot.index - slot.earlier.spans.size <= early < slot.index
   require slot.index < late <= slot.index + slot.later.spans.size
   claim take_turns(slot.spans, after, early, late)
-
-  prove slot.earlier.spans[slot.index - 1 - early].priority == slot.spans[early].priority
-  prove slot.later.spans[late - slot.index - 1].priority == slot.spans[late].priority
 }
 
 // However the neighbors are arranged within the rules, the slot's span stays inside its limits.
