@@ -6,6 +6,8 @@
 - **Does a move reorder the list?** The spec says that spans keep their order, so a move only
   changes a time, and pushes whatever is in the way.
 - **Which priority gives way first?** The lowest number, which is the least important.
+- **Is an insert that overlaps on both sides one push or two?** Two. Its start is exact, so each
+  side makes its own room, whatever free time or priorities the other side has.
 - **Where does the day begin and end?** The spec gives no bounds, so times run from 0 to the largest
   Int, and those two ends stop a push as a pin does.
 
@@ -17,10 +19,11 @@
    push could still give.
 5. Spans beyond the point where the push is absorbed are untouched.
 6. I get exactly the change that I asked for, or else the largest one that would have fit.
+7. When priorities tie, the nearest span on a side gives first. A span that grows both ways takes
+   from the later side before the earlier, both its free time and its spans that tie.
+8. If my request is rejected, I'm told the first span that's out of order, or else my bad index.
 
 ## Other rules
-- When a span is lengthened with `:both` and priorities tie, every such span after it gives before
-  any that's before it.
 - A pinned span can't be moved, and grows only at its end. So with `:earlier` it can't grow at all.
 - An inserted span with no `min_length` may be offered at any length, down to 0. An offer changes
   nothing until the caller applies it.

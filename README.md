@@ -68,5 +68,16 @@ These hold for every input. rules.stet has their exact wording.
 - A change is refused only if no arrangement within these rules could make it. The change that's offered does fit, and no larger one could.
 - `apply` fails just for an invalid list or index, and never panics or hangs. `:out_of_order` names the first span that starts too early. `:bad_index` holds the index that you gave, and comes only if the list is in order.
 
+## Where the proofs stop
+- They take the claims of Stet's standard library as given, such as that its sort is stable. They don't cover running out of memory.
+- Priority is compared within one push. An insert that overlaps on both sides makes two, since its start is fixed, and time that's given on one side can't help the other.
+- An offer is the largest of its own kind. For an insert, no other start is considered.
+
+## What's checked at run time
+Each Span's limits, when you build it: no negative time, no length below its minimum, and no end after the largest Int. Tests try both sides of each limit.
+
 ## What's only tested
-The wording of `Invalid`'s messages, and a push through a million spans.
+- The defaults of a Span's fields and of `direction`, `Span.end()`, and the wording of `Invalid`'s messages.
+- Speed. A script pushes a million spans and checks each one's length, but sets no time limit of its own.
+
+Tests also compare every kind of change with a slow model that makes it one tick at a time, as a check on the wording of the rules.
