@@ -78,6 +78,6 @@ Each Span's limits, when you build it: no negative time, no length below its min
 
 ## What's only tested
 - The defaults of a Span's fields and of `direction`, `Span.end()`, and the wording of `Invalid`'s messages.
-- Speed. A script pushes a million spans and checks each one's length, but sets no time limit of its own.
+- Speed. A script pushes a million spans, checks each one's length, and fails if a push takes 20 s of CPU time.
 
 Tests also compare every kind of change with a slow model that makes it one tick at a time, as a check on the wording of the rules.

@@ -1,11 +1,20 @@
 // Pushes a million spans both ways at once, with priorities in no order, so that work that grows
 // faster than the agenda would show.
 
-import ripple { Span }
+import ripple { Change, Outcome, Span }
+import tasks
 
 const count = 1_000_000
 const middle = count / 2
 const priorities = 1009
+
+// A push takes well under a second, so this leaves room for a slow machine, but not for work that
+// grows with the square of the agenda.
+const limits = tasks.Limits { cpu: :total(20s) }
+
+fn apply_in_time(spans: [Span], change: Change) -> Outcome {
+  tasks.isolated(limits: limits, () => ripple.apply(spans, change, :both))
+}
 
 fn main() {
   // Each span has 1 free after it and 4 to spare.
@@ -15,13 +24,13 @@ fn main() {
 
   spans.push(Span { start: count * 11, length: 0, is_pinned: true })
   most = count + (count - 1) * 4
-  if ripple.apply(spans, :lengthen(middle, most + 1), :both) != :no_room(:lengthen(middle, most)) {
+  if apply_in_time(spans, :lengthen(middle, most + 1)) != :no_room(:lengthen(middle, most)) {
     panic("the offer should be all of the free and spare time")
   }
 
   by = count * 3
   began = Clock.monotonic()
-  :fits(revision) = ripple.apply(spans, :lengthen(middle, by), :both) else panic("it should fit")
+  :fits(revision) = apply_in_time(spans, :lengthen(middle, by)) else panic("it should fit")
   Console.print("{count} spans took {Clock.monotonic() - began}")
 
   if revision.spans[middle].length != 10 + by { panic("the span should have grown as asked") }
