@@ -50,6 +50,8 @@ Building a Span panics if a time is negative, if `min_length` is more than `leng
 | `:move(index, by)` | Moves the span later, or earlier if `by` is negative. It never passes a neighbor. Against the direction, it can only use the free time beside it. | The furthest that it can go, which may be 0 |
 | `:insert(index, span)` | Adds the span at exactly its start, ahead of the one that's now at `index`. | The longest span that fits at that start, or none if not even its `min_length` does |
 
+Building a `:lengthen` panics if `by` is negative. If a talk ends early, set its `length` yourself, to no less than its `min_length`.
+
 `:fits(revision)` has the new `spans`, in the same order, and one of `effects` for each: `:untouched`, `:inserted` or `:adjusted(moved_by, resized_by)`. Spans carry no names, so keep your own list beside them, and insert into it at the same index. `:no_room(largest)` has a change that you can pass straight back.
 
 `apply` fails with `Invalid` if the list is out of order, overlaps or lacks a required gap, or if the index is outside it. It takes time in proportion to the list, plus a sort if it has to shorten anything. A push through a million spans takes about 0.2 s.
@@ -74,7 +76,7 @@ These hold for every input. rules.stet has their exact wording.
 - An offer is the largest of its own kind. For an insert, no other start is considered.
 
 ## What's checked at run time
-Each Span's limits, when you build it: no negative time, no length below its minimum, and no end after the largest Int. Tests try both sides of each limit.
+Each Span's limits, when you build it: no negative time, no length below its minimum, and no end after the largest Int. Likewise, a `:lengthen` can't be by less than 0. Breaking one of these panics in your code, before `apply` is called. Tests try both sides of each limit.
 
 ## What's only tested
 - The defaults of a Span's fields and of `direction`, `Span.end()`, and the wording of `Invalid`'s messages.

@@ -1,3 +1,6 @@
+import sim
+import tasks
+
 // A morning in minutes since midnight. It has 10 free after the keynote and 5 before lunch, and the
 // two flexible spans have 25 to spare.
 const morning: List<Span> = [
@@ -35,6 +38,16 @@ test "an overrun that meets a pin shortens spans by priority, and stops there" {
 test "an overrun that's too long is answered with the longest that fits" {
   expect apply(morning, :lengthen(1, by: 31)) == :no_room(:lengthen(1, by: 30))
   expect apply(morning, :lengthen(1, by: 30)) is :fits(_)
+}
+
+fn overrun(by: Int) -> Change { :lengthen(1, by) }
+
+// The claims cover just the changes that can be built, so they don't reach this one.
+test "building a change panics if it lengthens by less than 0" {
+  sim.allow_panics(1)
+  expect apply(morning, overrun(0)) is :fits(_)
+  by = each(-1, Int.min_value())
+  expect tasks.isolated(() => overrun(by)) fails tasks.StopReport { .. }
 }
 
 test "with no pin ahead, nothing is shortened" {
