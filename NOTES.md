@@ -1,10 +1,21 @@
 # Notes
 
 ## Open questions about the spec
+- **May an insert with no `min_length` be offered shorter?** It is, down to 0, since the spec asks
+  for the largest change that would have fit. With coffee at 630-660 (minimum 10) and a pin at 660,
+  a 45-minute talk at 650 is offered at length 0, and taking that costs coffee 20 minutes. The
+  alternative is to offer none, as when its `min_length` is its `length`.
+- **With `:earlier`, is the free time after a lengthened span usable?** No, the span keeps its end.
+  So a talk with 90 free minutes after it still cuts the keynote before it, and a pinned span can't
+  grow at all. The alternative is to take that time first, since it pushes nobody.
+- **Does a flexible span that's inserted or moved give way by its own priority?** No, it gets what
+  was asked for, so a filler of priority 0 can cut a neighbor of priority 9. The alternative is to
+  shorten it in its turn.
 - **Can a pinned span be shortened?** The spec pins starts, so it's taken that one can. A push that
   comes from later in the day trims its end, if it has a minimum length.
 - **Does a move reorder the list?** The spec says that spans keep their order, so a move only
-  changes a time, and pushes whatever is in the way.
+  changes a time, and pushes whatever is in the way. Likewise an insert goes by its index, so an
+  afternoon span at index 0 pushes the whole unpinned morning after it.
 - **Which priority gives way first?** The lowest number, which is the least important.
 - **Is an insert that overlaps on both sides one push or two?** Two. Its start is exact, so each
   side makes its own room, whatever free time or priorities the other side has.
@@ -15,8 +26,8 @@
 1. My spans stay in their order, never overlap, and keep the gaps that I asked for.
 2. A pinned span never moves, and no neighbor is pushed in a direction that I didn't permit.
 3. Nothing is shortened while there's free time that the push could use.
-4. Nothing goes below its minimum, and nothing is shortened while a less important span in the same
-   push could still give.
+4. Nothing goes below its minimum, and nothing is shortened while a less important neighbor in the
+   same push could still give.
 5. Spans beyond the point where the push is absorbed are untouched.
 6. I get exactly the change that I asked for, or else the largest one that would have fit.
 7. When priorities tie, the nearest span on a side gives first. A span that grows both ways takes
@@ -24,7 +35,6 @@
 8. If my request is rejected, I'm told the first span that's out of order, or else my bad index.
 
 ## Other rules
-- A pinned span can't be moved, and grows only at its end. So with `:earlier` it can't grow at all.
-- An inserted span with no `min_length` may be offered at any length, down to 0. An offer changes
-  nothing until the caller applies it.
+- A pinned span can't be moved, and grows only at its end.
+- An offer changes nothing until the caller applies it.
 - A span's `gap_after` also applies before a pinned span that marks the end of the day.

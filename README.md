@@ -32,12 +32,12 @@ demo/main.stet is a longer example, which takes up an offer when its change does
 | Field | Default | Meaning |
 |-|-|-|
 | `start`, `length` | | Where it is. The length may be 0. |
-| `min_length` | none | How short it may be made. With none, it's never shortened. |
+| `min_length` | none | How short it may be made. With none, a push never shortens it. |
 | `gap_after` | 0 | The time that has to stay empty before the next span. |
 | `is_pinned` | false | It keeps its start. If it has a `min_length`, a push from later in the day can still trim its end. |
 | `priority` | 0 | Lower numbers are shortened first. Among equals on one side, the nearest to the change goes first. |
 
-To give the day an opening or a closing time, put a pinned span of length 0 there.
+To give the day an opening or a closing time, put a pinned span of length 0 there. That stops a push, but not an insert that you place beyond it.
 
 Building a Span panics if a time is negative, if `min_length` is more than `length`, or if its gap would end after the largest Int. So check numbers that come from outside first.
 
@@ -54,6 +54,8 @@ Building a `:lengthen` panics if `by` is negative. If a talk ends early, set its
 
 `:fits(revision)` has the new `spans`, in the same order, and one of `effects` for each: `:untouched`, `:inserted` or `:adjusted(moved_by, resized_by)`. Spans carry no names, so keep your own list beside them, and insert into it at the same index. `:no_room(largest)` has a change that you can pass straight back.
 
+Look at an insert's offer before you take it. A new span with no `min_length` may be offered at any length, even 0, and taking that offer can still shorten its neighbors. To get all of it or nothing, set its `min_length` to its `length`.
+
 `apply` fails with `Invalid` if the list is out of order, overlaps or lacks a required gap, or if the index is outside it. It takes time in proportion to the list, plus a sort if it has to shorten anything. A push through a million spans takes about 0.2 s.
 
 ## What's proved
@@ -63,7 +65,7 @@ These hold for every input. rules.stet has their exact wording.
 - No neighbor grows, or goes below its minimum.
 - No neighbor is shortened while there's usable free time on its side of the change. When an unpinned span is lengthened with `:both`, that goes for the free time on both sides, and it starts no earlier until the usable free time after it is gone.
 - No neighbor is shortened while a less important one on the same side could still give, or a nearer one that's just as important. When an unpinned span is lengthened with `:both`, priority holds across the two sides as well, and in a tie the later side gives first.
-- No neighbor is shortened if any arrangement that keeps order, gaps, pins, minimums and your direction could make the change by shortening only less important ones, or none.
+- No neighbor is shortened if any arrangement that keeps order, gaps, pins, minimums and your direction could make the same change by shortening only less important neighbors, or none.
 - A neighbor is pushed only as far as the one beside it forces it. Once one holds its ground, it and all beyond it are untouched.
 - The changed span gets exactly what was asked for, and each effect says what happened to its span.
 - These rules leave nothing open. When a change fits, only one agenda follows them all, and that's the one you get.
@@ -72,6 +74,8 @@ These hold for every input. rules.stet has their exact wording.
 
 ## Where the proofs stop
 - They take the claims of Stet's standard library as given, such as that its sort is stable. They don't cover running out of memory.
+- "Usable" free time, and "any arrangement", take your change exactly as asked. With `:later` a lengthened span keeps its start, and with `:earlier` its end. So a neighbor may be shortened, or the change refused, while there's free time at the span's other end. `:both` uses that time, unless the span is pinned and would have to start earlier.
+- The changed span's own priority isn't compared. A flexible filler that you insert or move keeps its whole length, even at the cost of a more important neighbor.
 - Priority is compared within one push. An insert that overlaps on both sides makes two, since its start is fixed, and time that's given on one side can't help the other.
 - An offer is the largest of its own kind. For an insert, no other start is considered.
 

@@ -9,7 +9,7 @@ pub const end_of_time = Int.max_value()
 pub data Span {
   start: Time,
   length: Time,
-  // How short it may be made. With none, it's never shortened.
+  // How short it may be made. With none, a push never shortens it.
   min_length: Time? = none,
   // The time that has to stay empty between this span and the next.
   gap_after: Time = 0,
