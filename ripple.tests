@@ -138,6 +138,55 @@ test "no insert is offered below its minimum, or at a start that can't be cleare
   expect apply(morning, :insert(2, Span { start: each(644, 676), length: 1 })) == :no_room(none)
 }
 
+// Coffee can spare 20, so nothing ahead of it can run past 650.
+const coffee_then_lunch: List<Span> = [
+  Span { start: 630, length: 30, min_length: 10 },
+  Span { start: 660, length: 60, is_pinned: true },
+]
+
+test "an insert isn't offered at length 0, whatever its minimum or its gap" {
+  span = each(
+    Span { start: 650, length: 45 },
+    Span { start: 650, length: 45, min_length: 0 },
+    Span { start: 645, length: 45, gap_after: 5 },
+  )
+
+  expect apply(coffee_then_lunch, :insert(0, span)) == :no_room(none)
+}
+
+test "an insert is offered at length 1, and that fits" {
+  offered = Span { start: 649, length: 1 }
+  expect apply(coffee_then_lunch, :insert(0, Span { start: 649, length: 45 }))
+    == :no_room(:insert(0, offered))
+
+  outcome = apply(coffee_then_lunch, :insert(0, offered))
+  expect times(outcome) == [(649, 650), (650, 660), (660, 720)]
+  expect revision(outcome).effects == [:inserted, :adjusted(20, -20), :untouched]
+}
+
+test "an insert that's asked for at length 0 is made if it fits" {
+  outcome = apply(coffee_then_lunch, :insert(0, Span { start: 650, length: 0 }))
+  expect times(outcome) == [(650, 650), (650, 660), (660, 720)]
+  expect revision(outcome).effects == [:inserted, :adjusted(20, -20), :untouched]
+  expect apply(coffee_then_lunch, :insert(0, Span { start: 651, length: 0 })) == :no_room(none)
+}
+
+const full_morning: List<Span> = [
+  Span { start: 600, length: 30 },
+  Span { start: 630, length: 30 },
+  Span { start: 660, length: 60, is_pinned: true },
+]
+
+test "an insert into a full morning has no offer, in any direction" {
+  expect apply(full_morning, :insert(1, Span { start: 630, length: 20 }), each(Direction.all))
+    == :no_room(none)
+}
+
+test "a lengthening or a move in a full morning is offered by 0" {
+  expect apply(full_morning, :lengthen(0, by: 10)) == :no_room(:lengthen(0, by: 0))
+  expect apply(full_morning, :move(0, by: 10)) == :no_room(:move(0, by: 0))
+}
+
 // The middle span has 5 free on each side. Its neighbors can each spare 10.
 fn between(first_priority: Int, last_priority: Int) -> List<Span> {
   [
