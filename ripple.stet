@@ -96,21 +96,39 @@ pub fn apply(spans: [Span], change: Change, direction: Direction = :later) -> Ou
     }
   }
 
-  // An offer is a smaller change, and no arrangement of the spans could make a larger one.
+  // A change is refused only if no arrangement of the spans could make it.
+  claim if succeeds and result is :no_room(_) {
+    every other: List<Span> { not rules.makes(other, was, change, direction) }
+  }
+
+  // An offer is a smaller change, but never a span that lasts no time.
   claim if succeeds and result is :no_room(offer) {
     if offer is some(smaller) {
-      rules.is_part_of(smaller, change) and smaller != change
+      rules.is_part_of(smaller, change) and smaller != change and not rules.is_empty_insert(smaller)
     } else {
       change is :insert(_, _)
     }
   }
 
+  // Any other part of the change that could be made gets an offer that's at least as large.
   claim if succeeds and result is :no_room(offer) {
     every part: Change {
       every other: List<Span> {
-        if rules.is_part_of(part, change) and rules.makes(other, was, part, direction) {
+        if rules.is_part_of(part, change)
+            and not rules.is_empty_insert(part)
+            and rules.makes(other, was, part, direction) {
           offer is some(smaller) and rules.is_part_of(part, smaller)
         }
+      }
+    }
+  }
+
+  // Nor could a refused insert be any longer than its offer, or last any time if it has none. This
+  // covers every length at that start, even beyond the one that was asked for.
+  claim if succeeds and result is :no_room(offer) and change is :insert(_, asked) {
+    every other: List<Span> {
+      if rules.is_lawful(was, other, at, direction) and other[at].start == asked.start {
+        other[at].length <= if offer is some(:insert(_, offered)) { offered.length } else { 0 }
       }
     }
   }

@@ -195,6 +195,11 @@ pub spec fn is_part_of(part: Change, whole: Change) -> Bool {
   }
 }
 
+// The change adds a span that lasts no time.
+pub spec fn is_empty_insert(change: Change) -> Bool {
+  change is :insert(_, span) and span.length == 0
+}
+
 // `after` is one way to make the change within the rules, however much it disturbs.
 pub spec fn makes(after: [Span], before: [Span], change: Change, direction: Direction) -> Bool {
   index = index_of(change)

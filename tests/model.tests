@@ -106,6 +106,7 @@ fn Model.make(edit self, change: Change) -> Change? {
         @spans[index].length += 1
       }
 
+      if @spans[index] != span and @spans[index].length == 0 { return none }
       :insert(index, @spans[index])
     }
   }
