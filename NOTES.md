@@ -1,10 +1,6 @@
 # Notes
 
 ## Open questions about the spec
-- **May an insert with no `min_length` be offered shorter?** It is, down to 0, since the spec asks
-  for the largest change that would have fit. With coffee at 630-660 (minimum 10) and a pin at 660,
-  a 45-minute talk at 650 is offered at length 0, and taking that costs coffee 20 minutes. The
-  alternative is to offer none, as when its `min_length` is its `length`.
 - **With `:earlier`, is the free time after a lengthened span usable?** No, the span keeps its end.
   So a talk with 90 free minutes after it still cuts the keynote before it, and a pinned span can't
   grow at all. The alternative is to take that time first, since it pushes nobody.
@@ -29,10 +25,15 @@
 4. Nothing goes below its minimum, and nothing is shortened while a less important neighbor in the
    same push could still give.
 5. Spans beyond the point where the push is absorbed are untouched.
-6. I get exactly the change that I asked for, or else the largest one that would have fit.
+6. I get exactly the change that I asked for, or else I'm offered the largest one that would have
+   fit. Only an insert can have no offer (rule 10).
 7. When priorities tie, the nearest span on a side gives first. A span that grows both ways takes
    from the later side before the earlier, both its free time and its spans that tie.
 8. If my request is rejected, I'm told the first span that's out of order, or else my bad index.
+9. An insert that I'm offered has a length of at least 1, fits when I pass it back, and is the
+   longest that would fit at that start.
+10. A refused insert has no offer only if no length of 1 or more that respects its minimum would fit
+    at that start.
 
 ## Other rules
 - A pinned span can't be moved, and grows only at its end.

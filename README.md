@@ -48,13 +48,13 @@ Building a Span panics if a time is negative, if `min_length` is more than `leng
 |-|-|-|
 | `:lengthen(index, by)` | Grows the span at its end for `:later`, and at its start for `:earlier`. For `:both` it takes the free time after it, then the free time before it, and then shortens by priority across both sides. | The most that it can grow, which may be 0 |
 | `:move(index, by)` | Moves the span later, or earlier if `by` is negative. It never passes a neighbor. Against the direction, it can only use the free time beside it. | The furthest that it can go, which may be 0 |
-| `:insert(index, span)` | Adds the span at exactly its start, ahead of the one that's now at `index`. | The longest span that fits at that start, or none if not even its `min_length` does |
+| `:insert(index, span)` | Adds the span at exactly its start, ahead of the one that's now at `index`. | The longest span that fits at that start, or none if that would be of length 0 or below its `min_length` |
 
 Building a `:lengthen` panics if `by` is negative. If a talk ends early, set its `length` yourself, to no less than its `min_length`.
 
 `:fits(revision)` has the new `spans`, in the same order, and one of `effects` for each: `:untouched`, `:inserted` or `:adjusted(moved_by, resized_by)`. Spans carry no names, so keep your own list beside them, and insert into it at the same index. `:no_room(largest)` has a change that you can pass straight back.
 
-Look at an insert's offer before you take it. A new span with no `min_length` may be offered at any length, even 0, and taking that offer can still shorten its neighbors. To get all of it or nothing, set its `min_length` to its `length`.
+A new span with no `min_length` may be offered at any length from 1 up, and taking an offer can shorten its neighbors. To get all of it or nothing, set its `min_length` to its `length`. An insert that you ask for at length 0, such as a closing pin, is made whenever it fits.
 
 `apply` fails with `Invalid` if the list is out of order, overlaps or lacks a required gap, or if the index is outside it. It takes time in proportion to the list, plus a sort if it has to shorten anything. A push through a million spans takes about 0.2 s.
 
@@ -70,6 +70,7 @@ These hold for every input. rules.stet has their exact wording.
 - The changed span gets exactly what was asked for, and each effect says what happened to its span.
 - These rules leave nothing open. When a change fits, only one agenda follows them all, and that's the one you get.
 - A change is refused only if no arrangement within these rules could make it. The change that's offered does fit, and no larger one could.
+- An insert is never offered at length 0. A refused insert has no offer only if no length of 1 or more that respects its minimum would fit at that start. A refused move or lengthening always has an offer.
 - `apply` fails just for an invalid list or index, and never panics or hangs. `:out_of_order` names the first span that starts too early. `:bad_index` holds the index that you gave, and comes only if the list is in order.
 
 ## Where the proofs stop

@@ -118,11 +118,13 @@ fn Slot.growth_at_start(self, by: Time) -> Time {
   free_before + cut_from_second(@later.spans, @earlier.spans, by - free_after - free_before)
 }
 
-// The span at its own start and as long as fits, or none if its minimum doesn't fit there.
+// The span at its own start and as long as fits, or none if it would have to go below its minimum
+// there, or be cut to nothing.
 pub fn Slot.largest_insert(self) -> Span? {
   span = @span()
   room = @latest() - span.start
-  if span.start < @earliest() or room < (span.min_length else 0) + span.gap_after { return none }
+  shortest = if span.length == 0 { 0 } else { max(span.min_length else 0, 1) }
+  if span.start < @earliest() or room < shortest + span.gap_after { return none }
   Span { ..span, length: min(span.length, room - span.gap_after) }
 }
 
