@@ -58,6 +58,16 @@ A new span with no `min_length` may be offered at any length from 1 up, and taki
 
 `apply` fails with `Invalid` if the list is out of order, overlaps or lacks a required gap, or if the index is outside it. It takes time in proportion to the list, plus a sort if it has to shorten anything. A push through a million spans takes about 0.2 s.
 
+## Limits
+These are all by design.
+- A lengthened span keeps its start with `:later`, and its end with `:earlier`. So a neighbor may be shortened, or the change refused, while there's free time at the span's other end. For the free time at both ends, push with `:both`.
+- The changed span gets exactly what you asked for, whatever its own priority. A flexible filler that you insert or move keeps its whole length, even at the cost of a more important neighbor.
+- A pin fixes only a start, so a pinned span with a `min_length` can lose its end. It grows only at its end too, and so not at all with `:earlier`.
+- An insert's start is exact, and no other start is offered. If it overlaps on both sides, that's two pushes: each side makes its own room, whatever free time or priorities the other has.
+- An insert goes by its index, and neither it nor a move reorders the list. So an afternoon span that's inserted at index 0 pushes the whole unpinned morning after it.
+- The lowest priority number gives first, so give what matters most the highest.
+- Times run from 0 to the largest Int, and those two ends stop a push as a pin does. The day has no other bounds than your pins, so a push can run past midnight. A span's `gap_after` also applies before a closing pin.
+
 ## What's proved
 These hold for every input. rules.stet has their exact wording.
 - Spans keep their order and their required gaps, and never overlap. Only starts and lengths change.
@@ -75,10 +85,8 @@ These hold for every input. rules.stet has their exact wording.
 
 ## Where the proofs stop
 - They take the claims of Stet's standard library as given, such as that its sort is stable. They don't cover running out of memory.
-- "Usable" free time, and "any arrangement", take your change exactly as asked. With `:later` a lengthened span keeps its start, and with `:earlier` its end. So a neighbor may be shortened, or the change refused, while there's free time at the span's other end. `:both` uses that time, unless the span is pinned and would have to start earlier.
-- The changed span's own priority isn't compared. A flexible filler that you insert or move keeps its whole length, even at the cost of a more important neighbor.
-- Priority is compared within one push. An insert that overlaps on both sides makes two, since its start is fixed, and time that's given on one side can't help the other.
-- An offer is the largest of its own kind. For an insert, no other start is considered.
+- "Usable" free time, "any arrangement" and "no larger one" all take your change exactly as asked, within the limits above. They don't consider another start for an insert, the other end of a lengthened span, or shortening the changed span in place of a neighbor.
+- Priority is compared among the neighbors in one push, and so not across the two sides of an insert.
 
 ## What's checked at run time
 Each Span's limits, when you build it: no negative time, no length below its minimum, and no end after the largest Int. Likewise, a `:lengthen` can't be by less than 0. Breaking one of these panics in your code, before `apply` is called. Tests try both sides of each limit.

@@ -247,6 +247,34 @@ test "an inserted span can push both sides apart" {
     == [(0, 15), (15, 32), (32, 52), (52, 70)]
 }
 
+test "an insert that overlaps on both sides makes each find its own room" {
+  spans = [
+    Span { start: 0, length: 20, min_length: 10, priority: 9 },
+    Span { start: 20, length: 20 },
+  ]
+  expect times(apply(spans, :insert(1, Span { start: 15, length: 10 }), :both))
+    == [(0, 15), (15, 25), (25, 45)]
+}
+
+test "a flexible span that's inserted keeps its length, whatever its priority" {
+  filler = Span { start: 630, length: 15, min_length: 0, priority: -1 }
+  expect times(apply(coffee_then_lunch, :insert(0, filler))) == [(630, 645), (645, 660), (660, 720)]
+}
+
+test "an insert goes by its index, even if that pushes the morning past midnight" {
+  expect times(apply(full_morning[..2], :insert(0, Span { start: 1380, length: 45 })))
+    == [(1380, 1425), (1425, 1455), (1455, 1485)]
+}
+
+test "a span's gap applies before a closing pin" {
+  spans = [
+    Span { start: 600, length: 30, gap_after: 5 },
+    Span { start: 660, length: 0, is_pinned: true },
+  ]
+
+  expect apply(spans, :lengthen(0, by: 30)) == :no_room(:lengthen(0, by: 25))
+}
+
 test "an agenda that's out of order is rejected" {
   expect apply([morning[0], morning[2], morning[1]], :lengthen(0, by: 1)) fails :out_of_order(2)
 }
