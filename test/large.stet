@@ -28,6 +28,19 @@ fn main() {
     panic("the offer should be all of the free and spare time")
   }
 
+  // With every span at its minimum and packed against the pin, the first starts here.
+  edge = count * 5
+  if apply_in_time(spans, :insert(0, Span { start: edge, length: 45 })) != :no_room(none) {
+    panic("an insert with no room should have no offer")
+  }
+
+  offer: Change = :insert(0, Span { start: edge - 1, length: 1 })
+  if apply_in_time(spans, :insert(0, Span { start: edge - 1, length: 45 })) != :no_room(offer) {
+    panic("an insert with room for 1 should be offered at that length")
+  }
+
+  if apply_in_time(spans, offer) is not :fits(_) { panic("the offer should fit") }
+
   by = count * 3
   began = Clock.monotonic()
   :fits(revision) = apply_in_time(spans, :lengthen(middle, by)) else panic("it should fit")
