@@ -5,10 +5,11 @@ None.
 
 ## Rules that must always hold
 1. My spans stay in their order, never overlap, and keep the gaps that I asked for.
-2. A pinned span never moves, and no neighbor is pushed in a direction that I didn't permit.
-3. Nothing is shortened while there's free time that the push could use.
-4. Nothing goes below its minimum, and nothing is shortened while a less important neighbor in the
-   same push could still give.
+2. A pinned span never moves, and no push sends a neighbor in a direction that I didn't permit. When
+   time is given back, the direction says only which spans take part, and the rest are untouched.
+3. A push shortens nothing while there's free time that it could use.
+4. Nothing goes below its minimum, and a push shortens nothing while a less important neighbor in
+   the same push could still give.
 5. Spans beyond the point where the push is absorbed are untouched.
 6. I get exactly the change that I asked for, or else I'm offered the largest one that would have
    fit. Only an insert can have no offer (rule 10).
@@ -19,6 +20,16 @@ None.
    longest that would fit at that start.
 10. A refused insert has no offer only if no length of 1 or more that respects its minimum would fit
     at that start.
+11. Giving back keeps order, gaps and pins. It shortens no neighbor, grows none beyond its plan, and
+    starts no span before its floor: its planned start, or its present start if that's earlier.
+12. No neighbor that takes part stays shorter than planned while it could regain more, from free
+    time or from what a less important one regained. Among equals the earlier side goes first, and
+    on a side the furthest from the change.
+13. If every span carries a plan and is on it, and I lengthen one and then shorten it by as much, or
+    insert one and then cancel it, giving the same direction each time, I get my agenda back exactly.
+14. No change gives a span a plan. A plan changes only when I move or shorten its span, other than
+    by 0: a move sets its start, and a shortening brings its length down to the new length.
+15. A cancellation always fits. A shortening fits down to the span's minimum, or to 0 if it has none.
 
 ## Other rules
 - A pinned span can't be moved, so a move of one is offered by 0.
