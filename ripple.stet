@@ -11,12 +11,14 @@ import ./span { first_out_of_order }
 
 pub type Time = span.Time
 pub type Span = span.Span
+pub type Plan = span.Plan
 pub type Direction = slot.Direction
 
 pub type Change =
   // Adds a span with exactly its start and length, ahead of the one that's now at `index`.
   | insert(index: Int, span: Span)
-  // Moves the span at `index` later, or earlier if `by` is negative. It keeps its length.
+  // Moves the span at `index` later, or earlier if `by` is negative. It keeps its length, and
+  // if it has a plan, its new start becomes its planned start.
   | move(index: Int, by: Int)
   // Makes the span at `index` longer, at whichever end the direction allows.
   | lengthen(index: Int, by: Time)
@@ -48,6 +50,16 @@ Invalid is Shown {
       :bad_index(index) => "the agenda has no position {index}"
     }
   }
+}
+
+// Makes every span's present start and length its plan.
+pub fn with_plans(spans: [Span]) -> List<Span> {
+  claim result.size == spans.size
+  claim every i, span in result {
+    rules.is_on_plan(span) and span == Span { ..spans[i], plan: span.plan }
+  }
+
+  spans.map(span => Span { ..span, plan: Plan { start: span.start, length: span.length } })
 }
 
 // Works out the agenda after a change, or else the largest change that would have fit.
@@ -172,9 +184,16 @@ inline fn largest_that_fits(slot: Slot, change: Change) -> Change? {
 inline fn changed_span(slot: Slot, change: Change) -> Span {
   match change {
     :insert(_, span) => span
-    :move(_, by) => Span { ..slot.span(), start: slot.span().start + by }
+    :move(_, by) => moved(slot.span(), by)
     :lengthen(_, by) => slot.grown(by)
   }
+}
+
+// The plan goes along with the span, or else giving time back would undo the move.
+inline fn moved(span: Span, by: Int) -> Span {
+  if by == 0 { return span }
+  start = span.start + by
+  Span { ..span, start, plan: span.plan.map(plan => Plan { ..plan, start }) }
 }
 
 fn effect(before: Span, after: Span) -> Effect {

@@ -12,6 +12,10 @@ spec fn shortest(span: Span) -> Int { span.min_length else span.length }
 
 spec fn ends_at(span: Span) -> Int { span.start + span.length + span.gap_after }
 
+pub spec fn is_on_plan(span: Span) -> Bool {
+  span.plan is some(plan) and plan.start == span.start and plan.length == span.length
+}
+
 pub spec fn has_no_overlap(spans: [Span]) -> Bool {
   every i in 1..spans.size { ends_at(spans[i - 1]) <= spans[i].start }
 }
@@ -43,10 +47,12 @@ pub spec fn lined_up(spans: [Span], change: Change) -> [Span] {
 }
 
 // The same spans are in the same order, with no overlap. Pins keep their starts, and the changed
-// span's neighbors keep their minimums, or are left alone if they're on a side that's off limits.
+// span's neighbors keep their plans and their minimums, or are left alone if they're on a side
+// that's off limits.
 pub spec fn is_lawful(before: [Span], after: [Span], index: Int, direction: Direction) -> Bool {
   after.size == before.size and has_no_overlap(after) and every i, span in after {
-    span.has_settings_of(before[i])
+    span.has_limits_of(before[i])
+      and (i == index or span.plan == before[i].plan)
       and (not span.is_pinned or span.start == before[i].start)
       and (i == index or shortest(before[i]) <= span.length <= before[i].length)
       and (is_permitted(i, index, direction) or span == before[i])
@@ -65,8 +71,14 @@ spec fn is_permitted(at: Int, index: Int, direction: Direction) -> Bool {
 pub spec fn is_as_asked(was: Span, now: Span, change: Change, direction: Direction) -> Bool {
   match change {
     :insert(_, span) => now == span
-    :move(_, by) => now.start == was.start + by and now.length == was.length
-    :lengthen(_, by) => now.length == was.length + by and match direction {
+    :move(_, by) => now.start == was.start + by
+      and now.length == was.length
+      and if by != 0 and was.plan is some(plan) {
+        now.plan is some(moved) and moved.start == now.start and moved.length == plan.length
+      } else {
+        now.plan == was.plan
+      }
+    :lengthen(_, by) => now.length == was.length + by and now.plan == was.plan and match direction {
       :later => now.start == was.start
       :earlier => now.start == was.start - by
       :both => was.start - by <= now.start <= was.start

@@ -187,7 +187,7 @@ fn Slot.push_earlier(self, edit spans: [Span]) {
 }
 
 pub spec fn Slot.has_room_for(self, span: Span) -> Bool {
-  span.has_settings_of(@span())
+  span.has_limits_of(@span())
     and (not span.is_pinned or span.start == @span().start)
     and @earliest() <= span.start
     and span.gap_end() <= @latest()

@@ -6,6 +6,9 @@ pub type Time = Int where it >= 0
 
 pub const end_of_time = Int.max_value()
 
+// A span's start and length in the printed program.
+pub data Plan { start: Time, length: Time }
+
 pub data Span {
   start: Time,
   length: Time,
@@ -17,6 +20,8 @@ pub data Span {
   is_pinned: Bool = false,
   // Spans with a lower priority are shortened first.
   priority: Int = 0,
+  // With none, the span counts as planned where it stands.
+  plan: Plan? = none,
 }
   where (min_length else length) <= length, "A span can't be shorter than its minimum.",
     gap_after <= end_of_time - start - length, "A span can't end after the largest Int."
@@ -31,6 +36,11 @@ pub fn Span.spare(self) -> Time { @length - (@min_length else @length) }
 
 // The two spans differ at most in their starts and lengths.
 pub spec fn Span.has_settings_of(self, other: Span) -> Bool {
+  @has_limits_of(other) and @plan == other.plan
+}
+
+// The two spans differ at most in their starts, lengths and plans.
+pub spec fn Span.has_limits_of(self, other: Span) -> Bool {
   @min_length == other.min_length
     and @gap_after == other.gap_after
     and @is_pinned == other.is_pinned

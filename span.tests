@@ -20,6 +20,7 @@ test "a span is out of order if it comes before, overlaps or crowds the one befo
 }
 
 test "a span is rigid, unpinned and of priority 0, with no gap, unless it says otherwise" {
+  expect Span { start: 1, length: 2 }.plan is none
   expect Span { start: 1, length: 2 }
     == Span { start: 1, length: 2, min_length: none, gap_after: 0, is_pinned: false, priority: 0 }
 }

@@ -2,7 +2,7 @@
 // written from the spec's words, and shares no code with the package.
 
 import random
-import ripple { Change, Direction, Effect, Outcome, Revision, Span, apply }
+import ripple { Change, Direction, Effect, Outcome, Plan, Revision, Span, apply }
 
 table Side | step: Int {
   later    | 1
@@ -84,6 +84,7 @@ fn Model.make(edit self, change: Change) -> Change? {
       side: Side = if by < 0 { :earlier } else { :later }
       while done != by and not is_pinned and @find_tick([side]) is not none {
         @spans[index].start += side.step
+        if edit @spans[index].plan is some(plan) { plan.start = @spans[index].start }
         done += side.step
       }
 
@@ -147,18 +148,28 @@ fn modeled(spans: [Span], index: Int, change: Change, direction: Direction) -> O
 type Few = Int where 0 <= it <= 3
 type Amount = Int where 0 <= it <= 14
 
-data Shape { free: Few, core: Few, spare: Few?, gap: Few, pin: Few, priority: Few }
+// How far a plan is from its span: up to 7 either way, in both its start and its length.
+data Drift { start: Amount, length: Amount }
+
+data Shape { free: Few, core: Few, spare: Few?, gap: Few, pin: Few, priority: Few, drift: Drift? }
 
 fn Shape.at(self, start: Int) -> Span {
+  length = @core + (@spare else 0)
   Span {
     start,
-    length: @core + (@spare else 0),
+    length,
     min_length: if @spare is none { none } else { @core },
     gap_after: @gap,
     is_pinned: @pin == 3,
     priority: @priority,
+    plan: @drift.map(drift => Plan {
+      start: drifted(start, drift.start),
+      length: drifted(length, drift.length),
+    }),
   }
 }
+
+fn drifted(time: Int, drift: Amount) -> Int { max(time.saturating_add(drift - 7), 0) }
 
 fn laid_out(shapes: [Shape]) -> List<Span> {
   var spans = List<Span>(), time = 0
