@@ -22,6 +22,11 @@ pub type Change =
   | move(index: Int, by: Int)
   // Makes the span at `index` longer, at whichever end the direction allows.
   | lengthen(index: Int, by: Time)
+  // Takes time off the end of the span at `index`, down to its minimum, or to 0 if it has none.
+  // Unless that's by 0, a planned length above the new length comes down to it.
+  | shorten(index: Int, by: Time)
+  // Removes the span at `index`, along with its gap. This always fits.
+  | cancel(index: Int)
 
 pub type Outcome =
   | fits(Revision)
@@ -67,18 +72,16 @@ pub fn apply(spans: [Span], change: Change, direction: Direction = :later) -> Ou
     fails Invalid {
   spec was = rules.lined_up(spans, change)
   spec at = rules.index_of(change)
+  spec is_push = rules.is_push(change)
 
   claim terminates
   claim fails == not rules.is_valid_request(spans, change)
   claim if fails :out_of_order(culprit) { rules.is_first_to_overlap(spans, culprit) }
   claim if fails :bad_index(given) { given == at and rules.has_no_overlap(spans) }
-  claim if succeeds and result is :fits(now) {
+  claim if succeeds and result is :fits(now) { rules.tells(now.effects, was, now.spans, change) }
+  claim if succeeds and is_push and result is :fits(now) {
     rules.makes(now.spans, was, change, direction)
-      and rules.tells(now.effects, was, now.spans, change)
-  }
-
-  claim if succeeds and result is :fits(now) {
-    rules.uses_free_time_first(was, now.spans, at)
+      and rules.uses_free_time_first(was, now.spans, at)
       and rules.follows_priority(was, now.spans, at)
       and rules.nearest_gives_first(was, now.spans, at)
       and rules.stops_when_absorbed(was, now.spans, at)
@@ -92,7 +95,7 @@ pub fn apply(spans: [Span], change: Change, direction: Direction = :later) -> Ou
   }
 
   // Those rules leave nothing open, so no other answer could meet them.
-  claim if succeeds and result is :fits(now) {
+  claim if succeeds and is_push and result is :fits(now) {
     every other: List<Span> {
       rules.is_by_the_rules(was, other, change, direction) == (other == now.spans)
     }
@@ -100,7 +103,7 @@ pub fn apply(spans: [Span], change: Change, direction: Direction = :later) -> Ou
 
   // No span loses time if the change could have been made at the cost of less important ones alone,
   // or at no cost. This doesn't depend on what the rules above count as usable.
-  claim if succeeds and result is :fits(now) {
+  claim if succeeds and is_push and result is :fits(now) {
     every other: List<Span> {
       if rules.makes(other, was, change, direction) {
         rules.is_no_kinder(other, was, now.spans, at)
@@ -108,8 +111,8 @@ pub fn apply(spans: [Span], change: Change, direction: Direction = :later) -> Ou
     }
   }
 
-  // A change is refused only if no arrangement of the spans could make it.
-  claim if succeeds and result is :no_room(_) {
+  // A push is refused only if no arrangement of the spans could make it.
+  claim if succeeds and is_push and result is :no_room(_) {
     every other: List<Span> { not rules.makes(other, was, change, direction) }
   }
 
@@ -123,7 +126,7 @@ pub fn apply(spans: [Span], change: Change, direction: Direction = :later) -> Ou
   }
 
   // Any other part of the change that could be made gets an offer that's at least as large.
-  claim if succeeds and result is :no_room(offer) {
+  claim if succeeds and is_push and result is :no_room(offer) {
     every part: Change {
       every other: List<Span> {
         if rules.is_part_of(part, change)
@@ -145,10 +148,20 @@ pub fn apply(spans: [Span], change: Change, direction: Direction = :later) -> Ou
     }
   }
 
+  // A cancellation always fits, and a shortening fits unless it asks more than the span can lose.
+  claim if succeeds and change is :cancel(_) { result is :fits(_) }
+  claim if succeeds and change is :shorten(_, by) {
+    most = spans[at].length - (spans[at].min_length else 0)
+    if by <= most { result is :fits(_) } else { result == :no_room(:shorten(at, most)) }
+  }
+
   if first_out_of_order(spans) is some(index) { fail :out_of_order(index) }
   index = change.index()
   is_insert = change is :insert(_, _)
   if not (0 <= index < spans.size + if is_insert { 1 } else { 0 }) { fail :bad_index(index) }
+
+  if change is :shorten(_, by) { return shorten(spans, index, by) }
+  if change is :cancel(_) { return :fits(cancel(spans, index)) }
 
   var before = copy spans
   if change is :insert(_, span) { before.insert(index, span) }
@@ -166,9 +179,32 @@ pub fn apply(spans: [Span], change: Change, direction: Direction = :later) -> Ou
   :fits(Revision { spans: after, effects })
 }
 
+fn shorten(spans: [Span], index: Size, by: Time) -> Outcome {
+  proved require index < spans.size
+
+  most = spans[index].length - (spans[index].min_length else 0)
+  if by > most { return :no_room(:shorten(index, most)) }
+
+  var after = copy spans
+  after[index] = shortened(spans[index], by)
+  effects = List.filled_by(after.size, i => effect(spans[i], after[i]))
+  :fits(Revision { spans: after, effects })
+}
+
+fn cancel(spans: [Span], index: Size) -> Revision {
+  proved require index < spans.size
+
+  var after = copy spans
+  _ = after.remove(index)
+  effects =
+    List.filled_by(after.size, i => effect(spans[if i < index { i } else { i + 1 }], after[i]))
+  Revision { spans: after, effects }
+}
+
 fn Change.index(self) -> Int {
   match self {
     :insert(index, _) | :move(index, _) | :lengthen(index, _) => index
+    :shorten(index, _) | :cancel(index) => index
   }
 }
 
@@ -178,6 +214,7 @@ inline fn largest_that_fits(slot: Slot, change: Change) -> Change? {
     :insert(index, _) => :insert(index, try slot.largest_insert())
     :move(index, by) => :move(index, slot.largest_move(by))
     :lengthen(index, by) => :lengthen(index, min(by, slot.largest_growth()))
+    :shorten(_, _) | :cancel(_) => panic("only a push has a slot")
   }
 }
 
@@ -186,6 +223,7 @@ inline fn changed_span(slot: Slot, change: Change) -> Span {
     :insert(_, span) => span
     :move(_, by) => moved(slot.span(), by)
     :lengthen(_, by) => slot.grown(by)
+    :shorten(_, _) | :cancel(_) => panic("only a push has a slot")
   }
 }
 
@@ -194,6 +232,14 @@ inline fn moved(span: Span, by: Int) -> Span {
   if by == 0 { return span }
   start = span.start + by
   Span { ..span, start, plan: span.plan.map(plan => Plan { ..plan, start }) }
+}
+
+// The plan comes down too, or else the span would later regain time that it doesn't need.
+inline fn shortened(span: Span, by: Time) -> Span {
+  if by == 0 { return span }
+  length = span.length - by
+  plan = span.plan.map(plan => Plan { ..plan, length: min(plan.length, length) })
+  Span { ..span, length, plan }
 }
 
 fn effect(before: Span, after: Span) -> Effect {

@@ -282,7 +282,14 @@ test "an agenda that's out of order is rejected" {
 test "the first span at fault is named, even if the index is bad too" {
   spans = [morning[0], morning[2], morning[1], morning[0]]
   index = each(-1, 0, 3, 9)
-  change: Change = each(:lengthen(index, by: 1), :move(index, by: 1), :insert(index, morning[5]))
+  change: Change = each(
+    :lengthen(index, by: 1),
+    :move(index, by: 1),
+    :insert(index, morning[5]),
+    :shorten(index, by: 1),
+    :cancel(index),
+  )
+
   expect apply(spans, change) fails :out_of_order(2)
 }
 
@@ -290,6 +297,8 @@ test "an index outside the agenda is rejected" {
   index = each(-1, 6, Int.min_value(), Int.max_value())
   expect apply(morning, :lengthen(index, by: 1)) fails :bad_index(index)
   expect apply(morning, :move(index, by: 1)) fails :bad_index(index)
+  expect apply(morning, :shorten(index, by: 1)) fails :bad_index(index)
+  expect apply(morning, :cancel(index)) fails :bad_index(index)
 }
 
 test "an insert can't be beyond the end" {

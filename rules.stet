@@ -1,8 +1,8 @@
 // The package's promises, as its claims state them. None of this is compiled, and it calls none of
 // the code that it judges.
 //
-// `before` is the agenda with any inserted span already in its place, so that it lines up with
-// `after`. `index` is the position of the span that the change is about.
+// `before` is the agenda with any inserted span already in its place, and any cancelled one gone,
+// so that it lines up with `after`. `index` is the position of the span that the change is about.
 
 part proofs/rules
 
@@ -30,7 +30,12 @@ pub spec fn is_first_to_overlap(spans: [Span], index: Int) -> Bool {
 pub spec fn index_of(change: Change) -> Int {
   match change {
     :insert(index, _) | :move(index, _) | :lengthen(index, _) => index
+    :shorten(index, _) | :cancel(index) => index
   }
+}
+
+pub spec fn is_push(change: Change) -> Bool {
+  change is :insert(_, _) | :move(_, _) | :lengthen(_, _)
 }
 
 pub spec fn is_valid_request(spans: [Span], change: Change) -> Bool {
@@ -41,6 +46,8 @@ pub spec fn is_valid_request(spans: [Span], change: Change) -> Bool {
 pub spec fn lined_up(spans: [Span], change: Change) -> [Span] {
   if change is :insert(index, span) and 0 <= index <= spans.size {
     spans[..index] + [span] + spans[index..]
+  } else if change is :cancel(index) and 0 <= index < spans.size {
+    spans[..index] + spans[index + 1..]
   } else {
     spans
   }
@@ -67,7 +74,7 @@ spec fn is_permitted(at: Int, index: Int, direction: Direction) -> Bool {
   }
 }
 
-// The changed span got exactly what was asked for.
+// The change is a push, and its span got exactly what was asked for.
 pub spec fn is_as_asked(was: Span, now: Span, change: Change, direction: Direction) -> Bool {
   match change {
     :insert(_, span) => now == span
@@ -83,6 +90,7 @@ pub spec fn is_as_asked(was: Span, now: Span, change: Change, direction: Directi
       :earlier => now.start == was.start - by
       :both => was.start - by <= now.start <= was.start
     }
+    :shorten(_, _) | :cancel(_) => false
   }
 }
 
@@ -204,6 +212,8 @@ pub spec fn is_part_of(part: Change, whole: Change) -> Bool {
       and less.length <= span.length
     :move(_, by) => part is :move(_, less) and min(by, 0) <= less <= max(by, 0)
     :lengthen(_, by) => part is :lengthen(_, less) and less <= by
+    :shorten(_, by) => part is :shorten(_, less) and less <= by
+    :cancel(_) => part is :cancel(_)
   }
 }
 

@@ -110,6 +110,7 @@ fn Model.make(edit self, change: Change) -> Change? {
       if @spans[index] != span and @spans[index].length == 0 { return none }
       :insert(index, @spans[index])
     }
+    :shorten(_, _) | :cancel(_) => panic("this model only pushes")
   }
 }
 

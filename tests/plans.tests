@@ -1,6 +1,8 @@
 // Plans, and the changes that give time back.
 
 import ripple { Change, Direction, Plan, Revision, Span, apply, with_plans }
+import sim
+import tasks
 
 const unplanned_morning: List<Span> = [
   Span { start: 600, length: 30 },                               // A
@@ -58,4 +60,44 @@ test "a move by 0 leaves the plan alone" {
 
 test "a move gives no span a plan" {
   expect plans(revised(unplanned_morning, :move(2, by: 10)).spans) == "none none none none none"
+}
+
+test "with no plans, a shortening changes only its own span" {
+  late = revised(unplanned_morning, :lengthen(0, by: 25)).spans
+  revision = revised(late, :shorten(0, by: 10), each(Direction.all))
+  expect times(revision.spans) == "600/45 655/25 680/10 690/30 720/60"
+  expect revision.effects == [:adjusted(0, -10), :untouched, :untouched, :untouched, :untouched]
+  expect plans(revision.spans) == "none none none none none"
+}
+
+test "a span can be shortened to its minimum, or to 0 if it has none, and no further" {
+  (index, most) = each((0, 55), (1, 5), (2, 0), (4, 60))
+  direction = each(Direction.all)
+  expect apply(late_morning(), :shorten(index, by: most), direction) is :fits(_)
+  expect apply(late_morning(), :shorten(index, by: each(most + 1, Int.max_value())), direction)
+    == :no_room(:shorten(index, by: most))
+}
+
+test "a shortening brings down a planned length that's above the new one, unless it's by 0" {
+  (index, by, length) = each((0, 10, 30), (0, 35, 20), (1, 1, 24), (1, 0, 30))
+  expect revised(late_morning(), :shorten(index, by)).spans[index].plan
+    == Plan { start: printed_morning()[index].start, length }
+}
+
+fn ending_early(by: Int) -> Change { :shorten(0, by) }
+
+test "building a change panics if it shortens by less than 0" {
+  sim.allow_panics(1)
+  expect apply(late_morning(), ending_early(0)) is :fits(_)
+  by = each(-1, Int.min_value())
+  expect tasks.isolated(() => ending_early(by)) fails tasks.StopReport { .. }
+}
+
+test "any span can be cancelled, even a pin or the only one" {
+  index = each(0..5)
+  rest = printed_morning()[..index] + printed_morning()[index + 1..]
+  expect revised(printed_morning(), :cancel(index), each(Direction.all))
+    == Revision { spans: rest, effects: [:untouched, :untouched, :untouched, :untouched] }
+
+  expect revised([printed_morning()[index]], :cancel(0)) == Revision { spans: [], effects: [] }
 }
