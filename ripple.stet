@@ -1,10 +1,13 @@
 // Inserts, moves or lengthens one span in an agenda, and pushes its neighbors aside. A push uses up
-// free time first, and then shortens flexible spans by priority.
+// free time first, and then shortens flexible spans by priority. Shortening or cancelling a span
+// gives time back, toward the plans that the spans carry.
 
 pub module
 
 must not panic
 
+import ./give_back { give_back }
+import ./regain { Site }
 import ./rules
 import ./slot { Slot, no_arrangement_has_more_room }
 import ./span { first_out_of_order }
@@ -23,9 +26,10 @@ pub type Change =
   // Makes the span at `index` longer, at whichever end the direction allows.
   | lengthen(index: Int, by: Time)
   // Takes time off the end of the span at `index`, down to its minimum, or to 0 if it has none.
-  // Unless that's by 0, a planned length above the new length comes down to it.
+  // Unless that's by 0, a planned length above the new length comes down to it. Then time is
+  // given back, even after a shortening by 0.
   | shorten(index: Int, by: Time)
-  // Removes the span at `index`, along with its gap. This always fits.
+  // Removes the span at `index`, along with its gap, and gives time back. This always fits.
   | cancel(index: Int)
 
 pub type Outcome =
@@ -160,8 +164,8 @@ pub fn apply(spans: [Span], change: Change, direction: Direction = :later) -> Ou
   is_insert = change is :insert(_, _)
   if not (0 <= index < spans.size + if is_insert { 1 } else { 0 }) { fail :bad_index(index) }
 
-  if change is :shorten(_, by) { return shorten(spans, index, by) }
-  if change is :cancel(_) { return :fits(cancel(spans, index)) }
+  if change is :shorten(_, by) { return shorten(spans, index, by, direction) }
+  if change is :cancel(_) { return :fits(cancel(spans, index, direction)) }
 
   var before = copy spans
   if change is :insert(_, span) { before.insert(index, span) }
@@ -179,7 +183,7 @@ pub fn apply(spans: [Span], change: Change, direction: Direction = :later) -> Ou
   :fits(Revision { spans: after, effects })
 }
 
-fn shorten(spans: [Span], index: Size, by: Time) -> Outcome {
+fn shorten(spans: [Span], index: Size, by: Time, direction: Direction) -> Outcome {
   proved require index < spans.size
 
   most = spans[index].length - (spans[index].min_length else 0)
@@ -187,15 +191,17 @@ fn shorten(spans: [Span], index: Size, by: Time) -> Outcome {
 
   var after = copy spans
   after[index] = shortened(spans[index], by)
+  give_back(edit after, Site { split: index + 1, has_shortened: true }, direction)
   effects = List.filled_by(after.size, i => effect(spans[i], after[i]))
   :fits(Revision { spans: after, effects })
 }
 
-fn cancel(spans: [Span], index: Size) -> Revision {
+fn cancel(spans: [Span], index: Size, direction: Direction) -> Revision {
   proved require index < spans.size
 
   var after = copy spans
   _ = after.remove(index)
+  give_back(edit after, Site { split: index, has_shortened: false }, direction)
   effects =
     List.filled_by(after.size, i => effect(spans[if i < index { i } else { i + 1 }], after[i]))
   Revision { spans: after, effects }

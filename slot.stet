@@ -8,7 +8,7 @@ import ./shorten { cut_from_second, exhausts, gives_before, is_fair_split, reach
 import ./span { Span, Time, end_of_time, in_order }
 import ./stretch { Stretch, time_taken }
 
-// Which way neighbors may be pushed.
+// Which way neighbors may be pushed, or on which side they take part when time is given back.
 pub table Direction | allows_earlier: Bool | allows_later: Bool {
   later             | false                | true
   earlier           | true                 | false
