@@ -2,7 +2,7 @@
 // written from the spec's words, and shares no code with the package.
 
 import random
-import ripple { Change, Direction, Effect, Outcome, Plan, Revision, Span, apply }
+import ripple { Change, Direction, Effect, Outcome, Plan, Revision, Span, apply, with_plans }
 
 table Side | step: Int {
   later    | 1
@@ -75,6 +75,66 @@ fn Model.clear(edit self) -> Bool {
   true
 }
 
+type Fate = shortened | cancelled
+
+// The spans that take part in giving back: the earlier side's and then the later side's, each from
+// the furthest to the nearest.
+fn Model.taking_part(self, fate: Fate) -> List<Int> {
+  var earlier = List<Int>(), later = List<Int>()
+  first_later = if fate is :shortened { @index + 1 } else { @index }
+  for at in reverse 0..first_later {
+    if @sides.has(:earlier) { earlier.push(at) }
+    if @spans[at].is_pinned { break }
+  }
+
+  for at in first_later..@spans.size {
+    if @spans[at].is_pinned { break }
+    if @sides.has(:later) { later.push(at) }
+  }
+
+  earlier.reversed() + later.reversed()
+}
+
+// The agenda with these lengths, and each span that may slide as early as it's allowed to be. It's
+// none if they don't fit.
+fn Model.packed(self, lengths: [Int], sliding: [Bool]) -> List<Span>? {
+  var spans = List<Span>(), time = 0
+  for at, span in @spans {
+    floor = min(span.plan?.start else span.start, span.start)
+    start = if sliding[at] { max(floor, time) } else { span.start }
+    if start < time { return none }
+    time = try (try start.checked_add(lengths[at])).checked_add(span.gap_after)
+    spans.push(Span { ..span, start, length: lengths[at] })
+  }
+
+  spans
+}
+
+fn Model.give_back(edit self, fate: Fate) {
+  members = @taking_part(fate)
+  plans = @spans.map(span => span.plan else Plan { start: span.start, length: span.length })
+  sliding = List.filled_by(@spans.size, at => members.has(at) and not @spans[at].is_pinned)
+  var lengths = @spans.map(span => Int(span.length))
+  var waiting = members.filter(at => fate is :cancelled or at != @index)
+  while waiting.map(at => @spans[at].priority).max() is some(highest) {
+    at = waiting.remove(waiting.find_where(at => @spans[at].priority == highest) else panic("none"))
+    while lengths[at] < plans[at].length {
+      lengths[at] += 1
+      if @packed(lengths, sliding) is none {
+        lengths[at] -= 1
+        break
+      }
+    }
+  }
+
+  @spans = @packed(lengths, sliding) else panic("the lengths should fit")
+  for at in reverse 0..@spans.size {
+    while sliding[at] and @spans[at].start < plans[at].start and @free_beside(at, :later) > 0 {
+      @spans[at].start += 1
+    }
+  }
+}
+
 // Makes as much of the change as it can, and returns what it made.
 fn Model.make(edit self, change: Change) -> Change? {
   is_pinned = @spans[@index].is_pinned
@@ -110,7 +170,22 @@ fn Model.make(edit self, change: Change) -> Change? {
       if @spans[index] != span and @spans[index].length == 0 { return none }
       :insert(index, @spans[index])
     }
-    :shorten(_, _) | :cancel(_) => panic("this model only pushes")
+    :shorten(index, by) => {
+      while done < by and @spans[index].length > (@spans[index].min_length else 0) {
+        edit span = @spans[index]
+        span.length -= 1
+        if edit span.plan is some(plan) { plan.length = min(plan.length, span.length) }
+        done += 1
+      }
+
+      @give_back(:shortened)
+      :shorten(index, done)
+    }
+    :cancel(index) => {
+      _ = @spans.remove(index)
+      @give_back(:cancelled)
+      change
+    }
   }
 }
 
@@ -126,6 +201,7 @@ fn modeled(spans: [Span], index: Int, change: Change, direction: Direction) -> O
   var model = Model { spans: before, index, sides }
   made = model.make(change)
   if made != change { return :no_room(made) }
+  if change is :cancel(_) { _ = before.remove(index) }
 
   var effects = List<Effect>()
   for at, span in model.spans {
@@ -208,6 +284,37 @@ test "inserts agree with the model" (shapes: List<Shape>, added: Shape, offset: 
   }
 }
 
+test "shortenings and cancellations agree with the model" (shapes: List<Shape>, by: Few) {
+  spans = laid_out(shapes)
+  for index in 0..spans.size {
+    expect_as_modeled(spans, index, :shorten(index, by))
+    expect_as_modeled(spans, index, :cancel(index))
+  }
+}
+
+// Makes a change, and then one that should undo it.
+fn expect_undone(spans: [Span], change: Change, undo: Change) {
+  for direction in Direction.all {
+    :fits(changed) = apply(spans, change, direction) else continue
+    expect apply(changed.spans, undo, direction) is :fits(undone) and undone.spans == spans
+  }
+}
+
+test "an agenda that's on its plan comes back exactly" (
+  shapes: List<Shape>,
+  added: Shape,
+  by: Amount,
+) {
+  spans = with_plans(laid_out(shapes))
+  for index in 0..=spans.size {
+    near = spans.get(index)?.start else spans.last()?.start else 0
+    expect_undone(spans, :insert(index, added.at(max(near + by - 7, 0))), :cancel(index))
+    if index < spans.size {
+      expect_undone(spans, :lengthen(index, by), :shorten(index, by))
+    }
+  }
+}
+
 // The agenda ends near the largest Int, where any slip would overflow.
 test "changes at the end of time agree with the model" (
   shapes: List<Shape>,
@@ -218,11 +325,17 @@ test "changes at the end of time agree with the model" (
   var spans = laid_out(shapes)
   last = spans.last() else return
   shift = Int.max_value() - free - (last.start + last.length + last.gap_after)
-  for edit span in spans { span.start += shift }
+  for edit span in spans {
+    span.start += shift
+    if edit span.plan is some(plan) { plan.start = plan.start.saturating_add(shift) }
+  }
+
   for index in 0..spans.size {
     expect_as_modeled(spans, index, :move(index, by))
     expect_as_modeled(spans, index, :move(index, -by))
     expect_as_modeled(spans, index, :lengthen(index, by))
+    expect_as_modeled(spans, index, :shorten(index, by))
+    expect_as_modeled(spans, index, :cancel(index))
   }
 
   span = added.at(Int.max_value() - by - added.at(0).gap_end())
@@ -242,4 +355,19 @@ test "a long push agrees with the model" {
   spans.push(Span { start: 900, length: 0, is_pinned: true })
   index = rng.between(100, 200)
   expect_as_modeled(spans, index, :lengthen(index, by: each(20, 70, 200)))
+}
+
+// Here the floors trap free time all along the row, and there's too little for every span.
+test "a long giving back agrees with the model" {
+  var rng = random.new(each(1..4)), spans = List<Span>()
+  priorities = [Int.min_value(), -70_000, -1, 0, 1, 300, Int.max_value()]
+  for i in 0..200 {
+    priority = priorities[rng.below(priorities.size)]
+    plan = Plan { start: max(i * 4 + 5 - rng.below(40), 0), length: rng.below(10) }
+    spans.push(Span { start: i * 4, length: 1 + rng.below(4), priority, plan })
+  }
+
+  spans.push(Span { start: 800, length: 0, is_pinned: true })
+  index = rng.between(70, 130)
+  expect_as_modeled(spans, index, each(:shorten(index, by: 1), :cancel(index)))
 }
