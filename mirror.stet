@@ -15,7 +15,7 @@ pub fn mirrored(spans: [Span]) -> List<Span> {
   claim result.size == spans.size
   claim every i, span in result { is_mirror_of(span, spans[spans.size - 1 - i]) }
 
-  spans.reversed().map(mirror_image)
+  List.filled_by(spans.size, i => mirror_image(spans[spans.size - 1 - i]))
 }
 
 pub spec fn is_mirror_of(image: Span, span: Span) -> Bool {

@@ -164,22 +164,39 @@ pub fn apply(spans: [Span], change: Change, direction: Direction = :later) -> Ou
   is_insert = change is :insert(_, _)
   if not (0 <= index < spans.size + if is_insert { 1 } else { 0 }) { fail :bad_index(index) }
 
-  if change is :shorten(_, by) { return shorten(spans, index, by, direction) }
-  if change is :cancel(_) { return :fits(cancel(spans, index, direction)) }
+  match change {
+    :insert(_, span) => push(with_inserted(spans, index, span), change, direction)
+    :move(_, _) | :lengthen(_, _) => push(spans, change, direction)
+    :shorten(_, by) => shorten(spans, index, by, direction)
+    :cancel(_) => :fits(cancel(spans, index, direction))
+  }
+}
 
-  var before = copy spans
-  if change is :insert(_, span) { before.insert(index, span) }
-  prove before == was
+fn with_inserted(spans: [Span], index: Size, span: Span) -> List<Span> {
+  proved require index <= spans.size
+  claim result == spans[..index] + [span] + spans[index..]
+
+  var all = List<Span>()
+  all.reserve(spans.size + 1)
+  all.extend(spans[..index])
+  all.push(span)
+  all.extend(spans[index..])
+  all
+}
+
+// Any inserted span is already in its place in `before`.
+inline fn push(before: [Span], change: Change, direction: Direction) -> Outcome {
+  index = change.index()
   slot = Slot.new(before, index, direction)
   proof no_arrangement_has_more_room(slot)
   largest = largest_that_fits(slot, change)
   if largest != change { return :no_room(largest) }
 
   after = slot.filled_with(changed_span(slot, change))
-  proof rules.only_one_answer(was, after, change, direction)
-  proof rules.no_arrangement_is_kinder(was, after, change, direction)
+  proof rules.only_one_answer(before, after, change, direction)
+  proof rules.no_arrangement_is_kinder(before, after, change, direction)
   var effects = List.filled_by(after.size, i => effect(before[i], after[i]))
-  if is_insert { effects[index] = :inserted }
+  if change is :insert(_, _) { effects[index] = :inserted }
   :fits(Revision { spans: after, effects })
 }
 
