@@ -9,8 +9,8 @@ must not panic
 import ./give_back { give_back }
 import ./regain { Site }
 import ./rules
-import ./slot { Slot, no_arrangement_has_more_room }
-import ./span { first_out_of_order }
+import ./slot { Slot, no_arrangement_has_more_room, others_in_order }
+import ./span { first_out_of_order, in_order }
 
 pub type Time = span.Time
 pub type Span = span.Span
@@ -186,6 +186,9 @@ fn with_inserted(spans: [Span], index: Size, span: Span) -> List<Span> {
 
 // Any inserted span is already in its place in `before`.
 inline fn push(before: [Span], change: Change, direction: Direction) -> Outcome {
+  proved require rules.is_push(change) and others_in_order(before, rules.index_of(change))
+  proved require change is :insert(_, _) or in_order(before)
+
   index = change.index()
   slot = Slot.new(before, index, direction)
   proof no_arrangement_has_more_room(slot)
@@ -201,7 +204,7 @@ inline fn push(before: [Span], change: Change, direction: Direction) -> Outcome 
 }
 
 fn shorten(spans: [Span], index: Size, by: Time, direction: Direction) -> Outcome {
-  proved require index < spans.size
+  proved require index < spans.size and in_order(spans)
 
   most = spans[index].length - (spans[index].min_length else 0)
   if by > most { return :no_room(:shorten(index, most)) }
@@ -214,7 +217,7 @@ fn shorten(spans: [Span], index: Size, by: Time, direction: Direction) -> Outcom
 }
 
 fn cancel(spans: [Span], index: Size, direction: Direction) -> Revision {
-  proved require index < spans.size
+  proved require index < spans.size and in_order(spans)
 
   var after = copy spans
   _ = after.remove(index)
