@@ -42,7 +42,7 @@ pub fn FreeTime.take_after(edit self, index: Size, wanted: Time) -> Time {
 
   var left = wanted, at = index
   while at < @amounts.size and @amounts[at] < left {
-    invariant index <= at <= @amounts.size and left <= wanted
+    invariant index <= at <= @amounts.size and 0 <= left <= wanted
     invariant @amounts.size == (old @amounts).size
     invariant every i, amount in @amounts {
       amount == if index <= i < at { 0 } else { (old @amounts)[i] }
@@ -59,6 +59,8 @@ pub fn FreeTime.take_after(edit self, index: Size, wanted: Time) -> Time {
   prove @amounts[..index] == (old @amounts)[..index]
   prove @amounts[index..at].sum() == 0
   prove @amounts[at..].sum() == (old self).after(index) - (wanted - left)
+  prove if at == @amounts.size { (old self).after(index) == wanted - left }
+  prove if at < @amounts.size { (old self).after(index) >= wanted }
   @skip_to(index, at)
   if at == @amounts.size { return wanted - left }
   @amounts[at] -= left

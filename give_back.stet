@@ -1,10 +1,18 @@
 // Puts spans back toward their plans, once a shortening or a cancellation has freed some time.
 
-import ./regain { Site, regain }
+part proofs/give_back
+
+import ./give_back_rules as rules
+import ./regain { Site, full_length, has_its_due, is_possible, regain, takes_from_one_ahead }
 import ./slot { Direction }
-import ./span { Span, Time, end_of_time }
+import ./span { Span, Time, end_of_time, in_order }
+import ./stretch { frontier_at, time_taken }
 
 pub fn give_back(edit spans: [Span], site: Site, direction: Direction) {
+  proved require in_order(spans) and site.split <= spans.size
+  spec scope = rules.Scope { split: site.split, has_shortened: site.has_shortened, direction }
+  claim rules.gives_back(old spans, spans, scope)
+
   // On the earlier side the pin takes part, since it can regain its end. On the later side it's the
   // wall.
   var from = site.split, to = site.split
@@ -18,16 +26,48 @@ pub fn give_back(edit spans: [Span], site: Site, direction: Direction) {
 
   edge = spans.get(from - 1)?.gap_end() else 0
   wall = spans.get(to)?.start else end_of_time
-  restore(edit spans[from..to], edge, wall, Site { ..site, split: site.split - from })
+  site_in_row = Site { ..site, split: site.split - from }
+  spec bounds = Bounds { from, to, edge, wall, site: site_in_row }
+  prove are_bounds_of(bounds, spans, scope)
+  restore(edit spans[from..to], edge, wall, site_in_row)
+  proof agenda_follows_the_rules(
+    old spans,
+    spans,
+    (old spans)[from..to],
+    spans[from..to],
+    bounds,
+    scope,
+  )
 }
 
 // Gives time back to a row of spans that has to stay between `edge` and `wall`.
 fn restore(edit spans: [Span], edge: Time, wall: Time, site: Site) {
+  proved require lies_between(spans, edge, wall) and site.split <= spans.size
+  claim is_restored(old spans, spans, edge, wall, site)
+
+  proof ends_by_the_wall(spans, edge, wall)
+
   // With every span as early as it may be, all the time that one could regain comes after it.
   start_soonest(edit spans, edge)
+  spec packed = spans
   regain(edit spans, wall, site)
+  spec grown = spans
   push_apart(edit spans)
+  spec apart = spans
+  prove every i in 0..spans.size { spans[i].gap_end() <= wall } by {
+    pushed_within_the_wall(grown, apart, wall, i)
+  }
+
   slide_toward_plans(edit spans, wall)
+  prove every i in 0..spans.size {
+    apart[i].start == soonest_in_row(old spans, spans, edge, i)
+  } by {
+    pushed_to_soonest(old spans, packed, grown, apart, spans, edge, i)
+  }
+
+  prove is_lawful_row(old spans, spans, edge, wall, site)
+  prove row_starts_near_plans(old spans, spans, edge, wall)
+  proof no_row_is_better(old spans, packed, grown, spans, edge, wall, site)
 }
 
 // Where the span should start. A pin keeps its start, whatever its plan says.
@@ -37,21 +77,65 @@ fn goal(span: Span) -> Time {
 
 // Starts each span at its floor, or as soon after as the one before it allows.
 fn start_soonest(edit spans: [Span], edge: Time) {
+  proved require every i, span in spans { frontier_at(spans, i, edge) <= span.start }
+  claim started_soonest(old spans, spans, edge)
+
   var frontier = edge
-  for edit span in spans {
+  for at, edit span in spans {
+    invariant frontier == frontier_at(spans, at, edge) <= frontier_at(old spans, at, edge)
+    invariant every i in at..spans.size { spans[i] == (old spans)[i] }
+    invariant every i in 0..at { spans[i] == Span { ..(old spans)[i], start: spans[i].start } }
+    invariant every i in 0..at {
+      spans[i].start == max(lowest((old spans)[i]), frontier_at(spans, i, edge))
+        and spans[i].start <= (old spans)[i].start
+    }
+
     span.start = max(min(goal(span), span.start), frontier)
     frontier = span.gap_end()
   }
 }
 
 fn push_apart(edit spans: [Span]) {
-  for i in 1..spans.size { spans[i].start = max(spans[i].start, spans[i - 1].gap_end()) }
+  proved require could_end_by(spans, end_of_time)
+  claim pushed_apart(old spans, spans)
+
+  var frontier = 0
+  for at, edit span in spans {
+    invariant frontier == frontier_at(spans, at, 0)
+    invariant frontier + time_taken((old spans)[at..]) <= end_of_time
+    invariant every i in at..spans.size { spans[i] == (old spans)[i] }
+    invariant every i in 0..at { spans[i] == Span { ..(old spans)[i], start: spans[i].start } }
+    invariant every i in 0..at {
+      spans[i].start == max((old spans)[i].start, frontier_at(spans, i, 0))
+    }
+
+    prove time_taken((old spans)[at..])
+      == span.length + span.gap_after + time_taken((old spans)[at + 1..])
+    prove time_taken((old spans)[at + 1..]) >= 0
+    span.start = max(span.start, frontier)
+    frontier = span.gap_end()
+  }
 }
 
 // Slides each span that's early toward its goal, as far as it can without pushing the next.
 fn slide_toward_plans(edit spans: [Span], wall: Time) {
+  proved require lies_between(spans, 0, wall)
+  claim slid(old spans, spans, wall)
+
   var next = wall
-  for edit span in reverse spans {
+  for at, edit span in reverse spans {
+    invariant next == next_start(spans, at - 1, wall) >= next_start(old spans, at - 1, wall)
+    invariant every i in 0..at { spans[i] == (old spans)[i] }
+    invariant every i in at..spans.size {
+      spans[i] == Span { ..(old spans)[i], start: spans[i].start }
+    }
+
+    invariant every i in at..spans.size {
+      latest = next_start(spans, i, wall) - spans[i].length - spans[i].gap_after
+      spans[i].start == max((old spans)[i].start, min(aim((old spans)[i]), latest))
+        and spans[i].start <= latest
+    }
+
     span.start = max(span.start, min(goal(span), next - span.length - span.gap_after))
     next = span.start
   }

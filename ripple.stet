@@ -7,6 +7,7 @@ pub module
 must not panic
 
 import ./give_back { give_back }
+import ./give_back_rules { freed, gives_back, scope_of }
 import ./regain { Site }
 import ./rules
 import ./slot { Slot, no_arrangement_has_more_room, others_in_order }
@@ -159,6 +160,11 @@ pub fn apply(spans: [Span], change: Change, direction: Direction = :later) -> Ou
     if by <= most { result is :fits(_) } else { result == :no_room(:shorten(at, most)) }
   }
 
+  // Both then give time back.
+  claim if succeeds and not is_push and result is :fits(now) {
+    gives_back(freed(spans, change), now.spans, scope_of(change, direction))
+  }
+
   if first_out_of_order(spans) is some(index) { fail :out_of_order(index) }
   index = change.index()
   is_insert = change is :insert(_, _)
@@ -211,6 +217,7 @@ fn shorten(spans: [Span], index: Size, by: Time, direction: Direction) -> Outcom
 
   var after = copy spans
   after[index] = shortened(spans[index], by)
+  prove after == freed(spans, :shorten(index, by))
   give_back(edit after, Site { split: index + 1, has_shortened: true }, direction)
   effects = List.filled_by(after.size, i => effect(spans[i], after[i]))
   :fits(Revision { spans: after, effects })
@@ -221,6 +228,7 @@ fn cancel(spans: [Span], index: Size, direction: Direction) -> Revision {
 
   var after = copy spans
   _ = after.remove(index)
+  prove after == freed(spans, :cancel(index))
   give_back(edit after, Site { split: index, has_shortened: false }, direction)
   effects =
     List.filled_by(after.size, i => effect(spans[if i < index { i } else { i + 1 }], after[i]))

@@ -1,0 +1,382 @@
+// The definitions and lemmas behind give_back.stet's claims. The rules are first shown for the row
+// of spans that take part, and then carried over to the whole agenda.
+
+part of give_back
+
+spec fn aim(span: Span) -> Int {
+  if span.is_pinned { span.start } else { rules.planned_start(span) }
+}
+
+spec fn lowest(span: Span) -> Int { min(aim(span), span.start) }
+
+spec fn next_start(spans: [Span], index: Int, wall: Int) -> Int {
+  spans.get(index + 1)?.start else wall
+}
+
+spec fn only_starts_differ(before: [Span], after: [Span]) -> Bool {
+  after.size == before.size and every i, span in after {
+    span.has_settings_of(before[i]) and span.length == before[i].length
+  }
+}
+
+// The spans are in order, between `edge` and `wall`.
+spec fn lies_between(spans: [Span], edge: Int, wall: Int) -> Bool {
+  every i, span in spans {
+    frontier_at(spans, i, edge) <= span.start and span.gap_end() <= next_start(spans, i, wall)
+  }
+}
+
+spec fn is_lawful_row(before: [Span], after: [Span], edge: Int, wall: Int, site: Site) -> Bool {
+  after.size == before.size and lies_between(after, edge, wall) and every i, span in after {
+    span.has_settings_of(before[i])
+      and span.start >= lowest(before[i])
+      and before[i].length <= span.length <= full_length(before[i], i, site)
+  }
+}
+
+spec fn is_no_better_row(other: [Span], before: [Span], after: [Span], site: Site) -> Bool {
+  other.size == after.size and every i in 0..after.size {
+    if other[i].length > after[i].length { takes_from_one_ahead(other, before, after, site, i) }
+  }
+}
+
+spec fn soonest_in_row(before: [Span], after: [Span], edge: Int, at: Int) -> Int {
+  require 0 <= at < before.size == after.size
+
+  if at == 0 { return max(lowest(before[0]), edge) }
+  previous = after[at - 1]
+  max(
+    lowest(before[at]),
+    soonest_in_row(before, after, edge, at - 1) + previous.length + previous.gap_after,
+  )
+}
+
+spec fn row_starts_near_plans(before: [Span], after: [Span], edge: Int, wall: Int) -> Bool {
+  after.size == before.size and every i, span in after {
+    latest = next_start(after, i, wall) - span.length - span.gap_after
+    span.start == max(soonest_in_row(before, after, edge, i), min(aim(before[i]), latest))
+  }
+}
+
+spec fn is_restored(before: [Span], after: [Span], edge: Int, wall: Int, site: Site) -> Bool {
+  is_lawful_row(before, after, edge, wall, site)
+    and row_starts_near_plans(before, after, edge, wall)
+    and every other: List<Span> {
+      if is_lawful_row(before, other, edge, wall, site) {
+        is_no_better_row(other, before, after, site)
+      }
+    }
+}
+
+spec fn started_soonest(before: [Span], after: [Span], edge: Int) -> Bool {
+  only_starts_differ(before, after) and every i, span in after {
+    span.start == max(lowest(before[i]), frontier_at(after, i, edge))
+      and span.start <= before[i].start
+  }
+}
+
+spec fn pushed_apart(before: [Span], after: [Span]) -> Bool {
+  only_starts_differ(before, after)
+    and every i, span in after { span.start == max(before[i].start, frontier_at(after, i, 0)) }
+}
+
+spec fn slid(before: [Span], after: [Span], wall: Int) -> Bool {
+  only_starts_differ(before, after) and every i, span in after {
+    latest = next_start(after, i, wall) - span.length - span.gap_after
+    span.start == max(before[i].start, min(aim(before[i]), latest)) and span.start <= latest
+  }
+}
+
+spec fn could_end_by(spans: [Span], wall: Int) -> Bool {
+  every i, span in spans { span.start + time_taken(spans[i..]) <= wall }
+}
+
+spec fn only_grew(before: [Span], after: [Span]) -> Bool {
+  after.size == before.size and every i, span in after {
+    span.has_settings_of(before[i])
+      and span.start == before[i].start
+      and span.length >= before[i].length
+  }
+}
+
+proof fn ends_by_the_wall(spans: [Span], edge: Int, wall: Int) {
+  require lies_between(spans, edge, wall)
+  claim could_end_by(spans, wall)
+  claim every span in spans { span.gap_end() <= wall }
+
+  prove every i in 0..spans.size { spans[i].start + time_taken(spans[i..]) <= wall } by {
+    rest_ends_by_the_wall(spans, edge, wall, i)
+  }
+
+  prove every i in 0..spans.size { spans[i].gap_end() <= wall } by {
+    rest_ends_by_the_wall(spans, edge, wall, i)
+  }
+}
+
+proof fn rest_ends_by_the_wall(spans: [Span], edge: Int, wall: Int, at: Int) {
+  require lies_between(spans, edge, wall), 0 <= at < spans.size
+  decreases spans.size - at
+  claim spans[at].start + time_taken(spans[at..]) <= wall and spans[at].gap_end() <= wall
+
+  if at + 1 < spans.size { rest_ends_by_the_wall(spans, edge, wall, at + 1) }
+}
+
+proof fn pushed_within_the_wall(before: [Span], after: [Span], wall: Int, at: Int) {
+  require pushed_apart(before, after), could_end_by(before, wall), 0 <= at < after.size
+  claim after[at].start + time_taken(before[at..]) <= wall and after[at].gap_end() <= wall
+
+  if at > 0 { pushed_within_the_wall(before, after, wall, at - 1) }
+  prove time_taken(before[at + 1..]) >= 0
+}
+
+// Pushing apart what was started soonest gives the soonest starts for the new lengths.
+proof fn pushed_to_soonest(
+  before: [Span],
+  packed: [Span],
+  grown: [Span],
+  apart: [Span],
+  after: [Span],
+  edge: Int,
+  at: Int,
+) {
+  require started_soonest(before, packed, edge),
+    only_grew(packed, grown),
+    pushed_apart(grown, apart)
+  require only_starts_differ(apart, after), 0 <= at < before.size
+  claim apart[at].start == soonest_in_row(before, after, edge, at)
+
+  if at > 0 {
+    pushed_to_soonest(before, packed, grown, apart, after, edge, at - 1)
+  }
+}
+
+proof fn none_starts_sooner(
+  before: [Span],
+  packed: [Span],
+  other: [Span],
+  edge: Int,
+  wall: Int,
+  site: Site,
+  at: Int,
+) {
+  require started_soonest(before, packed, edge), is_lawful_row(before, other, edge, wall, site)
+  require 0 <= at < before.size
+  claim packed[at].start <= other[at].start
+
+  if at > 0 {
+    none_starts_sooner(before, packed, other, edge, wall, site, at - 1)
+  }
+}
+
+proof fn lawful_is_possible(
+  before: [Span],
+  packed: [Span],
+  other: [Span],
+  edge: Int,
+  wall: Int,
+  site: Site,
+) {
+  require started_soonest(before, packed, edge), is_lawful_row(before, other, edge, wall, site)
+  claim is_possible(other, packed, wall, site)
+
+  ends_by_the_wall(other, edge, wall)
+  prove every i in 0..other.size { packed[i].start <= other[i].start } by {
+    none_starts_sooner(before, packed, other, edge, wall, site, i)
+  }
+}
+
+proof fn no_row_is_better(
+  before: [Span],
+  packed: [Span],
+  grown: [Span],
+  after: [Span],
+  edge: Int,
+  wall: Int,
+  site: Site,
+) {
+  require started_soonest(before, packed, edge),
+    only_starts_differ(grown, after),
+    grown.size == packed.size
+  require every i in 0..grown.size { has_its_due(packed, grown, wall, site, i) }
+  claim every other: List<Span> {
+    if is_lawful_row(before, other, edge, wall, site) {
+      is_no_better_row(other, before, after, site)
+    }
+  } by {
+    lawful_is_possible(before, packed, other, edge, wall, site)
+    prove every i in 0..after.size {
+      if other[i].length > after[i].length { takes_from_one_ahead(other, before, after, site, i) }
+    } by {
+      prove has_its_due(packed, grown, wall, site, i)
+      prove takes_from_one_ahead(other, packed, grown, site, i)
+    }
+  }
+}
+
+// The spans in `from..to` are just those that take part, and only the first may be a pin.
+spec fn is_the_row(spans: [Span], from: Int, to: Int, scope: rules.Scope) -> Bool {
+  0 <= from <= scope.split <= to <= spans.size
+    and (every i in 0..spans.size { rules.takes_part(spans, i, scope) == (from <= i < to) })
+    and every i in from + 1..to { not spans[i].is_pinned }
+}
+
+// Where the row lies in the agenda.
+spec data Bounds { from: Int, to: Int, edge: Int, wall: Int, site: Site }
+
+spec fn are_bounds_of(bounds: Bounds, spans: [Span], scope: rules.Scope) -> Bool {
+  in_order(spans)
+    and is_the_row(spans, bounds.from, bounds.to, scope)
+    and bounds.edge == frontier_at(spans, bounds.from, 0)
+    and bounds.wall == next_start(spans, bounds.to - 1, end_of_time)
+    and bounds.site.split == scope.split - bounds.from
+    and bounds.site.has_shortened == scope.has_shortened
+}
+
+// `row` is the part of `spans` that's inside the bounds.
+spec fn is_row_of(row: [Span], spans: [Span], bounds: Bounds) -> Bool {
+  0 <= bounds.from <= bounds.to <= spans.size
+    and row.size == bounds.to - bounds.from
+    and (every i, span in row { span == spans[bounds.from + i] })
+    and every i in bounds.from..bounds.to { spans[i] == row[i - bounds.from] }
+}
+
+spec fn is_same_outside(before: [Span], after: [Span], bounds: Bounds) -> Bool {
+  after.size == before.size
+    and every i, span in after { bounds.from <= i < bounds.to or span == before[i] }
+}
+
+proof fn agenda_is_lawful(
+  before: [Span],
+  after: [Span],
+  was: [Span],
+  now: [Span],
+  bounds: Bounds,
+  scope: rules.Scope,
+) {
+  require are_bounds_of(bounds, before, scope), is_same_outside(before, after, bounds)
+  require is_row_of(was, before, bounds), is_row_of(now, after, bounds)
+  require is_lawful_row(was, now, bounds.edge, bounds.wall, bounds.site)
+  require row_starts_near_plans(was, now, bounds.edge, bounds.wall)
+  claim rules.is_lawful(before, after, scope)
+
+  prove if now.size > 0 and was[0].is_pinned { now[0].start == was[0].start }
+  prove in_order(after)
+}
+
+proof fn soonest_agrees(
+  before: [Span],
+  after: [Span],
+  was: [Span],
+  now: [Span],
+  bounds: Bounds,
+  scope: rules.Scope,
+  at: Int,
+) {
+  require are_bounds_of(bounds, before, scope), is_same_outside(before, after, bounds)
+  require is_row_of(was, before, bounds),
+    is_row_of(now, after, bounds),
+    bounds.from <= at < bounds.to
+  claim rules.soonest(before, after, at, scope)
+    == soonest_in_row(was, now, bounds.edge, at - bounds.from)
+
+  if at > bounds.from {
+    soonest_agrees(before, after, was, now, bounds, scope, at - 1)
+  } else if at > 0 {
+    prove rules.soonest(before, after, at - 1, scope) == before[at - 1].start
+  }
+}
+
+proof fn agenda_starts_near_plans(
+  before: [Span],
+  after: [Span],
+  was: [Span],
+  now: [Span],
+  bounds: Bounds,
+  scope: rules.Scope,
+) {
+  require are_bounds_of(bounds, before, scope), is_same_outside(before, after, bounds)
+  require is_row_of(was, before, bounds), is_row_of(now, after, bounds)
+  require row_starts_near_plans(was, now, bounds.edge, bounds.wall)
+  claim rules.starts_near_plans(before, after, scope)
+
+  prove every i in bounds.from..bounds.to {
+    rules.soonest(before, after, i, scope) == soonest_in_row(was, now, bounds.edge, i - bounds.from)
+  } by {
+    soonest_agrees(before, after, was, now, bounds, scope, i)
+  }
+
+  prove every i in bounds.from..bounds.to {
+    next_start(after, i, end_of_time) == next_start(now, i - bounds.from, bounds.wall)
+  }
+}
+
+proof fn row_is_lawful(
+  before: [Span],
+  other: [Span],
+  was: [Span],
+  row: [Span],
+  bounds: Bounds,
+  scope: rules.Scope,
+) {
+  require are_bounds_of(bounds, before, scope), rules.is_lawful(before, other, scope)
+  require is_row_of(was, before, bounds), is_row_of(row, other, bounds)
+  claim is_lawful_row(was, row, bounds.edge, bounds.wall, bounds.site)
+  claim is_same_outside(before, other, bounds)
+
+  prove is_same_outside(before, other, bounds)
+  prove lies_between(row, bounds.edge, bounds.wall)
+}
+
+proof fn agenda_is_no_better(
+  before: [Span],
+  after: [Span],
+  other: [Span],
+  was: [Span],
+  now: [Span],
+  row: [Span],
+  bounds: Bounds,
+  scope: rules.Scope,
+) {
+  require bounds.site.split == scope.split - bounds.from
+  require is_same_outside(before, after, bounds), is_same_outside(before, other, bounds)
+  require is_row_of(was, before, bounds),
+    is_row_of(now, after, bounds),
+    is_row_of(row, other, bounds)
+  require is_no_better_row(row, was, now, bounds.site)
+  claim rules.is_no_better(other, before, after, scope)
+
+  prove every i in 0..after.size {
+    if other[i].length > after[i].length {
+      any j in 0..after.size {
+        rules.goes_first(before, j, i, scope) and other[j].length < after[j].length
+      }
+    }
+  } by {
+    prove takes_from_one_ahead(row, was, now, bounds.site, i - bounds.from)
+  }
+}
+
+proof fn agenda_follows_the_rules(
+  before: [Span],
+  after: [Span],
+  was: [Span],
+  now: [Span],
+  bounds: Bounds,
+  scope: rules.Scope,
+) {
+  require are_bounds_of(bounds, before, scope), is_same_outside(before, after, bounds)
+  require is_row_of(was, before, bounds), is_row_of(now, after, bounds)
+  require is_restored(was, now, bounds.edge, bounds.wall, bounds.site)
+  claim rules.gives_back(before, after, scope)
+
+  agenda_is_lawful(before, after, was, now, bounds, scope)
+  agenda_starts_near_plans(before, after, was, now, bounds, scope)
+  prove every other: List<Span> {
+    if rules.is_lawful(before, other, scope) { rules.is_no_better(other, before, after, scope) }
+  } by {
+    row = other[bounds.from..bounds.to]
+    row_is_lawful(before, other, was, row, bounds, scope)
+    prove is_no_better_row(row, was, now, bounds.site)
+    agenda_is_no_better(before, after, other, was, now, row, bounds, scope)
+  }
+}
