@@ -1,0 +1,122 @@
+// Shows that a push can be undone. It disturbs only spans that take part in giving back, so the
+// printed agenda is one lawful way to give the time back. And whenever it is, it's the one that the
+// rules pick.
+
+part of proved
+
+proof fn comes_back(printed: [Span], before: [Span], after: [Span], scope: Scope) {
+  require all_on_plan(printed), is_lawful(before, printed, scope), gives_back(before, after, scope)
+  require printed.size <= 1 << 48
+  claim after == printed
+
+  prove every i, span in after { span.length <= printed[i].length }
+  prove is_no_better(printed, before, after, scope)
+  prove every i, span in after { span.length == printed[i].length }
+  prove every i in 0..after.size { after[i].start == printed[i].start } by {
+    starts_on_plan(printed, before, after, scope, i)
+  }
+}
+
+proof fn starts_on_plan(printed: [Span], before: [Span], after: [Span], scope: Scope, at: Int) {
+  require all_on_plan(printed), is_lawful(before, printed, scope), is_lawful(before, after, scope)
+  require starts_near_plans(before, after, scope), 0 <= at < after.size
+  require every i, span in after { span.length == printed[i].length }
+  decreases after.size - at
+  claim after[at].start == printed[at].start
+
+  if at + 1 < after.size { starts_on_plan(printed, before, after, scope, at + 1) }
+  soonest_is_no_later(printed, before, after, scope, at)
+}
+
+proof fn soonest_is_no_later(other: [Span], before: [Span], after: [Span], scope: Scope, at: Int) {
+  require is_lawful(before, other, scope), is_lawful(before, after, scope), 0 <= at < after.size
+  require every i, span in after { span.length == other[i].length }
+  claim soonest(before, after, at, scope) <= other[at].start
+
+  if at > 0 { soonest_is_no_later(other, before, after, scope, at - 1) }
+}
+
+// A push leaves alone the first pin after its span, and all that's beyond a pin on either side.
+proof fn pins_stop_a_push(was: [Span], pushed: [Span], index: Int, direction: Direction, pin: Int) {
+  require rules.is_lawful(was, pushed, index, direction),
+    rules.stops_when_absorbed(was, pushed, index)
+  require 0 <= pin < was.size, was[pin].is_pinned
+  require pin == 0 or pin > index or was[pin - 1].gap_end() <= was[pin].start
+  claim if pin > index {
+    every i in pin..was.size { pushed[i] == was[i] }
+  }
+
+  claim if pin <= index {
+    every i in 0..pin { pushed[i] == was[i] }
+  }
+
+  prove pushed[pin].start == was[pin].start
+
+  if 0 < pin <= index { prove pushed[pin - 1].gap_end() == was[pin - 1].gap_end() }
+}
+
+proof fn plan_is_lawful_once_shortened(
+  printed: [Span],
+  pushed: [Span],
+  before: [Span],
+  index: Int,
+  by: Time,
+  direction: Direction,
+) {
+  require all_on_plan(printed), rules.has_no_overlap(printed)
+  require rules.makes(pushed, printed, :lengthen(index, by), direction)
+  require rules.stops_when_absorbed(printed, pushed, index),
+    before == freed(pushed, :shorten(index, by))
+
+  spec scope = scope_of(:shorten(index, by), direction)
+  claim is_lawful(before, printed, scope)
+
+  prove before.size == printed.size and every i, span in before { i == index or span == pushed[i] }
+  prove before[index] == Span { ..printed[index], start: pushed[index].start }
+  prove every pin in 0..printed.size {
+    if printed[pin].is_pinned {
+      every i in 0..printed.size {
+        if index < pin <= i or i < pin <= index { pushed[i] == printed[i] }
+      }
+    }
+  } by {
+    pins_stop_a_push(printed, pushed, index, direction, pin)
+  }
+
+  prove every i, span in before { takes_part(before, i, scope) or span == printed[i] }
+}
+
+proof fn plan_is_lawful_once_cancelled(
+  printed: [Span],
+  was: [Span],
+  pushed: [Span],
+  before: [Span],
+  index: Int,
+  direction: Direction,
+) {
+  require all_on_plan(printed), rules.has_no_overlap(printed)
+  require rules.is_lawful(was, pushed, index, direction),
+    rules.stops_when_absorbed(was, pushed, index)
+  require is_without(printed, was, index), is_without(before, pushed, index)
+
+  spec scope = scope_of(:cancel(index), direction)
+  claim is_lawful(before, printed, scope)
+
+  prove every pin in 0..printed.size {
+    if printed[pin].is_pinned {
+      every i in 0..printed.size {
+        if index <= pin <= i or i < pin < index { before[i] == printed[i] }
+      }
+    }
+  } by {
+    pins_stop_a_push(was, pushed, index, direction, if pin < index { pin } else { pin + 1 })
+  }
+
+  prove every i, span in before { takes_part(before, i, scope) or span == printed[i] }
+}
+
+spec fn is_without(rest: [Span], all: [Span], index: Int) -> Bool {
+  0 <= index < all.size and rest.size == all.size - 1 and every i, span in rest {
+    span == all[if i < index { i } else { i + 1 }]
+  }
+}
