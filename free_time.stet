@@ -43,10 +43,6 @@ pub fn FreeTime.take_after(edit self, index: Size, wanted: Time) -> Time {
   var left = wanted, at = index
   while at < @amounts.size and @amounts[at] < left {
     invariant index <= at <= @amounts.size and 0 <= left <= wanted
-    invariant @amounts.size == (old @amounts).size
-    invariant every i, amount in @amounts {
-      amount == if index <= i < at { 0 } else { (old @amounts)[i] }
-    }
 
     invariant @amounts.sum() == (old @amounts).sum() - (wanted - left)
     decreases @amounts.size - at
@@ -58,9 +54,6 @@ pub fn FreeTime.take_after(edit self, index: Size, wanted: Time) -> Time {
 
   prove @amounts[..index] == (old @amounts)[..index]
   prove @amounts[index..at].sum() == 0
-  prove @amounts[at..].sum() == (old self).after(index) - (wanted - left)
-  prove if at == @amounts.size { (old self).after(index) == wanted - left }
-  prove if at < @amounts.size { (old self).after(index) >= wanted }
   @skip_to(index, at)
   if at == @amounts.size { return wanted - left }
   @amounts[at] -= left
@@ -74,11 +67,6 @@ fn FreeTime.skip_to(edit self, from: Size, to: Size) {
 
   var at = from
   while at < to {
-    invariant from <= at and @skips.size == @amounts.size
-    invariant every i, skip in @skips {
-      i < skip <= @amounts.size and every j in i + 1..skip { @amounts[j] == 0 }
-    }
-
     decreases @amounts.size - at
 
     at = replace(edit @skips[at], to)

@@ -8,6 +8,7 @@ import ./slot { Direction }
 import ./span { Span, Time, end_of_time, in_order }
 import ./stretch { frontier_at, time_taken }
 
+// The spans that take part are all in one row, and no other is touched.
 pub fn give_back(edit spans: [Span], site: Site, direction: Direction) {
   proved require in_order(spans) and site.split <= spans.size
   spec scope = rules.Scope { split: site.split, has_shortened: site.has_shortened, direction }
@@ -28,7 +29,6 @@ pub fn give_back(edit spans: [Span], site: Site, direction: Direction) {
   wall = spans.get(to)?.start else end_of_time
   site_in_row = Site { ..site, split: site.split - from }
   spec bounds = Bounds { from, to, edge, wall, site: site_in_row }
-  prove are_bounds_of(bounds, spans, scope)
   restore(edit spans[from..to], edge, wall, site_in_row)
   proof agenda_follows_the_rules(
     old spans,
@@ -83,8 +83,6 @@ fn start_soonest(edit spans: [Span], edge: Time) {
   var frontier = edge
   for at, edit span in spans {
     invariant frontier == frontier_at(spans, at, edge) <= frontier_at(old spans, at, edge)
-    invariant every i in at..spans.size { spans[i] == (old spans)[i] }
-    invariant every i in 0..at { spans[i] == Span { ..(old spans)[i], start: spans[i].start } }
     invariant every i in 0..at {
       spans[i].start == max(lowest((old spans)[i]), frontier_at(spans, i, edge))
         and spans[i].start <= (old spans)[i].start
@@ -95,6 +93,7 @@ fn start_soonest(edit spans: [Span], edge: Time) {
   }
 }
 
+// Starts each span later if the one before it has grown into it.
 fn push_apart(edit spans: [Span]) {
   proved require could_end_by(spans, end_of_time)
   claim pushed_apart(old spans, spans)
@@ -125,11 +124,6 @@ fn slide_toward_plans(edit spans: [Span], wall: Time) {
   var next = wall
   for at, edit span in reverse spans {
     invariant next == next_start(spans, at - 1, wall) >= next_start(old spans, at - 1, wall)
-    invariant every i in 0..at { spans[i] == (old spans)[i] }
-    invariant every i in at..spans.size {
-      spans[i] == Span { ..(old spans)[i], start: spans[i].start }
-    }
-
     invariant every i in at..spans.size {
       latest = next_start(spans, i, wall) - spans[i].length - spans[i].gap_after
       spans[i].start == max((old spans)[i].start, min(aim((old spans)[i]), latest))

@@ -3,8 +3,7 @@
 part proofs/proved
 
 import ./give_back_rules {
-  Scope, freed, gives_back, is_lawful, is_no_better, scope_of, soonest, starts_near_plans,
-  takes_part,
+  Scope, freed, gives_back, is_lawful, scope_of, soonest, starts_near_plans,
 }
 import ./ripple { Change, Direction, Span, Time, apply }
 import ./rules

@@ -30,7 +30,6 @@ pub fn regain(edit spans: [Span], wall: Time, site: Site) {
     spec earlier = spans
     spec amounts = free.amounts
     gain = free.take_after(i, missing(spans[i], i, site))
-    proof gain_fits(amounts, spans, wall, i)
     spans[i].length += gain
     proof still_accounts_for(amounts, free.amounts, earlier, spans, wall, i, gain)
     proof ran_out(amounts, free.amounts, i, gain)
@@ -39,9 +38,9 @@ pub fn regain(edit spans: [Span], wall: Time, site: Site) {
     }
 
     proof gets_its_due(old spans, spans, free.amounts, wall, site, i)
-    prove every k in 0..done { has_its_due(old spans, spans, wall, site, order[k]) } by {
-      keeps_its_due(old spans, earlier, spans, wall, site, order[k])
-    }
+
+    // Those that had their turns keep their due, since lengths only grow.
+    prove every k in 0..done { has_its_due(old spans, spans, wall, site, order[k]) }
   }
 
   proof all_fit(free.amounts, spans, wall)

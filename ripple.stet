@@ -217,7 +217,6 @@ fn shorten(spans: [Span], index: Size, by: Time, direction: Direction) -> Outcom
 
   var after = copy spans
   after[index] = shortened(spans[index], by)
-  prove after == freed(spans, :shorten(index, by))
   give_back(edit after, Site { split: index + 1, has_shortened: true }, direction)
   effects = List.filled_by(after.size, i => effect(spans[i], after[i]))
   :fits(Revision { spans: after, effects })
@@ -228,7 +227,6 @@ fn cancel(spans: [Span], index: Size, direction: Direction) -> Revision {
 
   var after = copy spans
   _ = after.remove(index)
-  prove after == freed(spans, :cancel(index))
   give_back(edit after, Site { split: index, has_shortened: false }, direction)
   effects =
     List.filled_by(after.size, i => effect(spans[if i < index { i } else { i + 1 }], after[i]))

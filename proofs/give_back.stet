@@ -107,10 +107,6 @@ proof fn ends_by_the_wall(spans: [Span], edge: Int, wall: Int) {
   prove every i in 0..spans.size { spans[i].start + time_taken(spans[i..]) <= wall } by {
     rest_ends_by_the_wall(spans, edge, wall, i)
   }
-
-  prove every i in 0..spans.size { spans[i].gap_end() <= wall } by {
-    rest_ends_by_the_wall(spans, edge, wall, i)
-  }
 }
 
 proof fn rest_ends_by_the_wall(spans: [Span], edge: Int, wall: Int, at: Int) {
@@ -126,7 +122,6 @@ proof fn pushed_within_the_wall(before: [Span], after: [Span], wall: Int, at: In
   claim after[at].start + time_taken(before[at..]) <= wall and after[at].gap_end() <= wall
 
   if at > 0 { pushed_within_the_wall(before, after, wall, at - 1) }
-  prove time_taken(before[at + 1..]) >= 0
 }
 
 // Pushing apart what was started soonest gives the soonest starts for the new lengths.
@@ -150,24 +145,6 @@ proof fn pushed_to_soonest(
   }
 }
 
-proof fn none_starts_sooner(
-  before: [Span],
-  packed: [Span],
-  other: [Span],
-  edge: Int,
-  wall: Int,
-  site: Site,
-  at: Int,
-) {
-  require started_soonest(before, packed, edge), is_lawful_row(before, other, edge, wall, site)
-  require 0 <= at < before.size
-  claim packed[at].start <= other[at].start
-
-  if at > 0 {
-    none_starts_sooner(before, packed, other, edge, wall, site, at - 1)
-  }
-}
-
 proof fn lawful_is_possible(
   before: [Span],
   packed: [Span],
@@ -180,9 +157,6 @@ proof fn lawful_is_possible(
   claim is_possible(other, packed, wall, site)
 
   ends_by_the_wall(other, edge, wall)
-  prove every i in 0..other.size { packed[i].start <= other[i].start } by {
-    none_starts_sooner(before, packed, other, edge, wall, site, i)
-  }
 }
 
 proof fn no_row_is_better(
@@ -208,7 +182,6 @@ proof fn no_row_is_better(
       if other[i].length > after[i].length { takes_from_one_ahead(other, before, after, site, i) }
     } by {
       prove has_its_due(packed, grown, wall, site, i)
-      prove takes_from_one_ahead(other, packed, grown, site, i)
     }
   }
 }
@@ -259,31 +232,7 @@ proof fn agenda_is_lawful(
   require row_starts_near_plans(was, now, bounds.edge, bounds.wall)
   claim rules.is_lawful(before, after, scope)
 
-  prove if now.size > 0 and was[0].is_pinned { now[0].start == was[0].start }
   prove in_order(after)
-}
-
-proof fn soonest_agrees(
-  before: [Span],
-  after: [Span],
-  was: [Span],
-  now: [Span],
-  bounds: Bounds,
-  scope: rules.Scope,
-  at: Int,
-) {
-  require are_bounds_of(bounds, before, scope), is_same_outside(before, after, bounds)
-  require is_row_of(was, before, bounds),
-    is_row_of(now, after, bounds),
-    bounds.from <= at < bounds.to
-  claim rules.soonest(before, after, at, scope)
-    == soonest_in_row(was, now, bounds.edge, at - bounds.from)
-
-  if at > bounds.from {
-    soonest_agrees(before, after, was, now, bounds, scope, at - 1)
-  } else if at > 0 {
-    prove rules.soonest(before, after, at - 1, scope) == before[at - 1].start
-  }
 }
 
 proof fn agenda_starts_near_plans(
@@ -301,12 +250,6 @@ proof fn agenda_starts_near_plans(
 
   prove every i in bounds.from..bounds.to {
     rules.soonest(before, after, i, scope) == soonest_in_row(was, now, bounds.edge, i - bounds.from)
-  } by {
-    soonest_agrees(before, after, was, now, bounds, scope, i)
-  }
-
-  prove every i in bounds.from..bounds.to {
-    next_start(after, i, end_of_time) == next_start(now, i - bounds.from, bounds.wall)
   }
 }
 
@@ -322,9 +265,6 @@ proof fn row_is_lawful(
   require is_row_of(was, before, bounds), is_row_of(row, other, bounds)
   claim is_lawful_row(was, row, bounds.edge, bounds.wall, bounds.site)
   claim is_same_outside(before, other, bounds)
-
-  prove is_same_outside(before, other, bounds)
-  prove lies_between(row, bounds.edge, bounds.wall)
 }
 
 proof fn agenda_is_no_better(
@@ -344,16 +284,6 @@ proof fn agenda_is_no_better(
     is_row_of(row, other, bounds)
   require is_no_better_row(row, was, now, bounds.site)
   claim rules.is_no_better(other, before, after, scope)
-
-  prove every i in 0..after.size {
-    if other[i].length > after[i].length {
-      any j in 0..after.size {
-        rules.goes_first(before, j, i, scope) and other[j].length < after[j].length
-      }
-    }
-  } by {
-    prove takes_from_one_ahead(row, was, now, bounds.site, i - bounds.from)
-  }
 }
 
 proof fn agenda_follows_the_rules(
@@ -376,7 +306,6 @@ proof fn agenda_follows_the_rules(
   } by {
     row = other[bounds.from..bounds.to]
     row_is_lawful(before, other, was, row, bounds, scope)
-    prove is_no_better_row(row, was, now, bounds.site)
     agenda_is_no_better(before, after, other, was, now, row, bounds, scope)
   }
 }

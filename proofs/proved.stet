@@ -10,8 +10,6 @@ proof fn comes_back(printed: [Span], before: [Span], after: [Span], scope: Scope
   claim after == printed
 
   prove every i, span in after { span.length <= printed[i].length }
-  prove is_no_better(printed, before, after, scope)
-  prove every i, span in after { span.length == printed[i].length }
   prove every i in 0..after.size { after[i].start == printed[i].start } by {
     starts_on_plan(printed, before, after, scope, i)
   }
@@ -34,25 +32,6 @@ proof fn soonest_is_no_later(other: [Span], before: [Span], after: [Span], scope
   claim soonest(before, after, at, scope) <= other[at].start
 
   if at > 0 { soonest_is_no_later(other, before, after, scope, at - 1) }
-}
-
-// A push leaves alone the first pin after its span, and all that's beyond a pin on either side.
-proof fn pins_stop_a_push(was: [Span], pushed: [Span], index: Int, direction: Direction, pin: Int) {
-  require rules.is_lawful(was, pushed, index, direction),
-    rules.stops_when_absorbed(was, pushed, index)
-  require 0 <= pin < was.size, was[pin].is_pinned
-  require pin == 0 or pin > index or was[pin - 1].gap_end() <= was[pin].start
-  claim if pin > index {
-    every i in pin..was.size { pushed[i] == was[i] }
-  }
-
-  claim if pin <= index {
-    every i in 0..pin { pushed[i] == was[i] }
-  }
-
-  prove pushed[pin].start == was[pin].start
-
-  if 0 < pin <= index { prove pushed[pin - 1].gap_end() == was[pin - 1].gap_end() }
 }
 
 proof fn plan_is_lawful_once_shortened(
@@ -79,11 +58,7 @@ proof fn plan_is_lawful_once_shortened(
         if index < pin <= i or i < pin <= index { pushed[i] == printed[i] }
       }
     }
-  } by {
-    pins_stop_a_push(printed, pushed, index, direction, pin)
   }
-
-  prove every i, span in before { takes_part(before, i, scope) or span == printed[i] }
 }
 
 proof fn plan_is_lawful_once_cancelled(
@@ -101,18 +76,6 @@ proof fn plan_is_lawful_once_cancelled(
 
   spec scope = scope_of(:cancel(index), direction)
   claim is_lawful(before, printed, scope)
-
-  prove every pin in 0..printed.size {
-    if printed[pin].is_pinned {
-      every i in 0..printed.size {
-        if index <= pin <= i or i < pin < index { before[i] == printed[i] }
-      }
-    }
-  } by {
-    pins_stop_a_push(was, pushed, index, direction, if pin < index { pin } else { pin + 1 })
-  }
-
-  prove every i, span in before { takes_part(before, i, scope) or span == printed[i] }
 }
 
 spec fn is_without(rest: [Span], all: [Span], index: Int) -> Bool {

@@ -28,14 +28,6 @@ spec fn accounts_for(amounts: [Time], spans: [Span], wall: Int) -> Bool {
   }
 }
 
-proof fn gain_fits(amounts: [Time], spans: [Span], wall: Int, index: Int) {
-  require accounts_for(amounts, spans, wall), 0 <= index < spans.size
-  claim spans[index].gap_end() + amounts[index..].sum() <= wall
-
-  prove pushed_by(amounts, spans, wall, index) >= 0
-  prove time_taken(spans[index + 1..]) >= 0
-}
-
 proof fn all_fit(amounts: [Time], spans: [Span], wall: Int) {
   require accounts_for(amounts, spans, wall)
   claim every i, span in spans { span.start + time_taken(spans[i..]) <= wall }
@@ -46,16 +38,11 @@ proof fn taken_after(before: [Time], after: [Time], index: Int, gain: Int, at: I
   claim if at <= index { after[at..].sum() == before[at..].sum() - gain }
   claim after[at..].sum() <= before[at..].sum()
   claim if at > index and after[at - 1] > 0 { after[at..].sum() == before[at..].sum() }
-
-  if at <= index { prove after[..at] == before[..at] }
-  if at > index and after[at - 1] > 0 { prove after[at..] == before[at..] }
 }
 
 proof fn ran_out(before: [Time], after: [Time], index: Int, gain: Int) {
   require is_taken_from(before, after, index, gain), index < after.size
   claim after[index..].sum() == before[index..].sum() - gain
-
-  taken_after(before, after, index, gain, index)
 }
 
 proof fn still_accounts_for(
@@ -84,7 +71,6 @@ proof fn still_accounts_for(
       or (pushed_by(left, after, wall, i) > 0 and i > 0 and left[i - 1] == 0)
   } by {
     taken_after(amounts, left, index, gain, i)
-    prove pushed_by(amounts, before, wall, i) >= 0
   }
 }
 
@@ -113,7 +99,6 @@ proof fn gets_its_due(
     }
   } by {
     if not takes_from_one_ahead(other, before, after, site, index) {
-      prove every j, span in other { span.length >= after[j].length }
       takes_longer(other, after, index)
       fills_the_time(amounts, after, other, wall, index)
     }
@@ -129,8 +114,6 @@ proof fn takes_longer(other: [Span], spans: [Span], index: Int) {
   }
 
   claim every i in 0..=index { time_taken(other[i..]) > time_taken(spans[i..]) }
-
-  prove every i in 0..=spans.size { time_taken(other[i..]) >= time_taken(spans[i..]) }
 }
 
 // Walks back to a span that isn't pushed. From there, `other` has no more time than `spans` takes.
@@ -143,17 +126,4 @@ proof fn fills_the_time(amounts: [Time], spans: [Span], other: [Span], wall: Int
   if pushed_by(amounts, spans, wall, at) != 0 {
     fills_the_time(amounts, spans, other, wall, at - 1)
   }
-}
-
-proof fn keeps_its_due(
-  before: [Span],
-  earlier: [Span],
-  after: [Span],
-  wall: Int,
-  site: Site,
-  index: Int,
-) {
-  require has_its_due(before, earlier, wall, site, index), after.size == earlier.size
-  require every i, span in after { span.length >= earlier[i].length }
-  claim has_its_due(before, after, wall, site, index)
 }
