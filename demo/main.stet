@@ -1,7 +1,10 @@
 // A conference morning, in minutes since midnight. A talk runs twenty minutes long, and then asks
-// for half an hour more.
+// for half an hour more. It ends early after all, and then the panel is cancelled.
 
 import ripple { Change, Effect, Revision, Span }
+
+// Spans carry no names, so these two lists are kept in step.
+data Agenda { titles: List<Text>, spans: List<Span> }
 
 const titles: List<Text> = ["Keynote", "Talk", "Panel", "Coffee", "Lunch"]
 
@@ -27,34 +30,39 @@ fn describe(effect: Effect) -> Text {
   }
 }
 
-fn show(revision: Revision) {
+fn show(revision: Revision, names: [Text]) {
   for i, span in revision.spans {
     times = "{clock(span.start)}-{clock(span.end())}"
-    Console.print("  {times}  {titles[i].pad_end(8)} {describe(revision.effects[i])}")
+    Console.print("  {times}  {names[i].pad_end(8)} {describe(revision.effects[i])}")
   }
 }
 
 // Makes the change, or as much of it as fits.
-fn revise(edit agenda: List<Span>, change: Change) {
-  var outcome = ripple.apply(agenda, change)
+fn revise(edit agenda: Agenda, change: Change) {
+  var outcome = ripple.apply(agenda.spans, change)
   if outcome is :no_room(some(largest)) {
     Console.print("  That doesn't fit, but {largest} does.")
-    outcome = ripple.apply(agenda, largest)
+    outcome = ripple.apply(agenda.spans, largest)
   }
 
   match outcome {
     :fits(revision) => {
-      show(revision)
-      agenda = revision.spans
+      if change is :cancel(index) { _ = agenda.titles.remove(index) }
+      show(revision, agenda.titles)
+      agenda.spans = revision.spans
     }
     :no_room(_) => Console.print("  None of that fits.")
   }
 }
 
 fn main() {
-  var agenda = copy morning
+  var agenda = Agenda { titles, spans: ripple.with_plans(morning) }
   Console.print("The talk runs 20 minutes long.")
   revise(edit agenda, :lengthen(index: 1, by: 20))
   Console.print("The speaker asks for 30 more.")
   revise(edit agenda, :lengthen(index: 1, by: 30))
+  Console.print("The talk ends 15 minutes early after all.")
+  revise(edit agenda, :shorten(index: 1, by: 15))
+  Console.print("The panel is cancelled.")
+  revise(edit agenda, :cancel(index: 2))
 }
