@@ -1,5 +1,5 @@
 # ripple
-When one talk runs twenty minutes long, the rest of the day has to give. This Stet package inserts, moves or lengthens one span in an agenda, and pushes its neighbors aside. The push uses up free time first. If it meets a pinned span, it shortens flexible ones, least important first. You get the new agenda and what happened to each span, or else the largest change that would have fit.
+When one talk runs twenty minutes long, the rest of the day has to give. This Stet package inserts, moves or lengthens one span in an agenda, and pushes its neighbors aside. The push uses up free time first. If it meets a pinned span, it shortens flexible ones, least important first. You get the new agenda and what happened to each span, or else the largest change that would have fit. When a talk ends early or is cancelled, the package gives the time back, toward the printed program.
 
 Add it to your program with `stet add PATH_TO_THIS_FOLDER agenda/ripple`.
 
@@ -26,7 +26,7 @@ fn main() {
 665 to 680: adjusted(15, -15)
 680 to 740: untouched
 ```
-demo/main.stet is a longer example, which takes up an offer when its change doesn't fit.
+demo/main.stet is a longer example, which takes up an offer when its change doesn't fit, and then gives time back.
 
 ## Spans
 | Field | Default | Meaning |
@@ -35,28 +35,72 @@ demo/main.stet is a longer example, which takes up an offer when its change does
 | `min_length` | none | How short it may be made. With none, a push never shortens it. |
 | `gap_after` | 0 | The time that has to stay empty before the next span. |
 | `is_pinned` | false | It keeps its start. If it has a `min_length`, a push from later in the day can still trim its end. |
-| `priority` | 0 | Lower numbers are shortened first. Among equals on one side, the nearest to the change goes first. |
+| `priority` | 0 | Lower numbers are shortened first, and regain time last. Among equals on one side, the nearest to the change is shortened first. |
+| `plan` | none | Its printed times, as in `Plan { start: 600, length: 40 }`. With none, it counts as planned where it stands. |
 
 To give the day an opening or a closing time, put a pinned span of length 0 there. That stops a push, but not an insert that you place beyond it.
 
 Building a Span panics if a time is negative, if `min_length` is more than `length`, or if its gap would end after the largest Int. So check numbers that come from outside first.
 
 ## Changes
-`apply(spans, change, direction)` leaves your list as it is. The direction says which way neighbors may be pushed: `:later` (the default), `:earlier` or `:both`. The changed span gets exactly what you asked for, and is never shortened to make its own change fit.
+`apply(spans, change, direction)` leaves your list as it is. The direction is `:later` (the default), `:earlier` or `:both`. The first three changes below are pushes, and there it says which way neighbors may be pushed. The last two give time back. The changed span gets exactly what you asked for, and is never shortened to make its own change fit.
 
 | Change | What it does | If it's too large, you're offered |
 |-|-|-|
 | `:lengthen(index, by)` | Grows the span at its end for `:later`, and at its start for `:earlier`. For `:both` it takes the free time after it, then the free time before it, and then shortens by priority across both sides. | The most that it can grow, which may be 0 |
 | `:move(index, by)` | Moves the span later, or earlier if `by` is negative. It never passes a neighbor. Against the direction, it can only use the free time beside it. | The furthest that it can go, which may be 0 |
 | `:insert(index, span)` | Adds the span at exactly its start, ahead of the one that's now at `index`. | The longest span that fits at that start, or none if that would be of length 0 or below its `min_length` |
+| `:shorten(index, by)` | Takes time off the span's end, down to its `min_length`, or to 0 if it has none. | The most that it can lose, which may be 0 |
+| `:cancel(index)` | Removes the span and its gap, even if it's pinned. | It always fits |
 
-Building a `:lengthen` panics if `by` is negative. If a talk ends early, set its `length` yourself, to no less than its `min_length`.
+Building a `:lengthen` or a `:shorten` panics if `by` is negative.
 
-`:fits(revision)` has the new `spans`, in the same order, and one of `effects` for each: `:untouched`, `:inserted` or `:adjusted(moved_by, resized_by)`. Spans carry no names, so keep your own list beside them, and insert into it at the same index. `:no_room(largest)` has a change that you can pass straight back.
+`:fits(revision)` has the new `spans`, in the same order, and one of `effects` for each: `:untouched`, `:inserted` or `:adjusted(moved_by, resized_by)`. Spans carry no names, so keep your own list beside them, and insert into it or remove from it at the same index. After a cancellation, the effects line up with the shorter list. `:no_room(largest)` has a change that you can pass straight back.
 
 A new span with no `min_length` may be offered at any length from 1 up, and taking an offer can shorten its neighbors. To get all of it or nothing, set its `min_length` to its `length`. An insert that you ask for at length 0, such as a closing pin, is made whenever it fits.
 
-`apply` fails with `Invalid` if the list is out of order, overlaps or lacks a required gap, or if the index is outside it. It takes time in proportion to the list, plus a sort if it has to shorten anything. A push through a million spans takes about 0.2 s.
+`apply` fails with `Invalid` if the list is out of order, overlaps or lacks a required gap, or if the index is outside it. It takes time in proportion to the list, plus a sort if it has to shorten a neighbor or give time back. A push through a million spans takes about 0.3 s, and so does having a million regain time.
+
+## Giving time back
+`with_plans(spans)` makes every span's present start and length its plan. Call it when you print the program. A shortening, even by 0, or a cancellation then moves spans back toward their plans.
+
+```stet
+import agenda/ripple { Span }
+
+fn main() {
+  printed = ripple.with_plans([
+    Span { start: 600, length: 40, gap_after: 5 },
+    Span { start: 650, length: 30, min_length: 10 },
+    Span { start: 680, length: 60, is_pinned: true },
+  ])
+
+  // The talk overruns by 20, which cuts coffee to 15. Then it ends 10 early after all.
+  :fits(late) = ripple.apply(printed, :lengthen(index: 0, by: 20)) else return
+  :fits(revision) = ripple.apply(late.spans, :shorten(index: 0, by: 10)) else return
+  for i, span in revision.spans {
+    Console.print("{span.start} to {span.end()}: {revision.effects[i]}")
+  }
+}
+```
+```
+600 to 650: adjusted(0, -10)
+655 to 680: adjusted(-10, 10)
+680 to 740: untouched
+```
+
+Here the direction says only which spans take part. All others are untouched.
+- `:later`: those after the change, up to but not including the next pin.
+- `:earlier`: those before it, back to and including the nearest pin. A shortened span takes part too, and if it's pinned, it's that nearest pin.
+- `:both`: all of these together.
+
+Order and gaps hold, and a pin keeps its start, whatever its plan says. No span starts before its floor, which is its planned start, or its present start if that's earlier.
+1. Each neighbor that's shorter than planned regains as much as it can, even if others must slide to allow it. The highest priority goes first. Among equals the earlier side goes first, and on a side the furthest from the change.
+2. Each span then starts at its floor, or as soon after as the one before it allows.
+3. Working backward, each span that's still early slides toward its planned start, as far as it can without pushing the next.
+
+Time that's left over stays free.
+
+Plans may hold any times from 0 up, and needn't agree with each other. No change gives a span a plan, and only two alter one. A move makes the span's new start its planned start, and a shortening brings a longer planned length down to the new length. Neither does so if it's by 0.
 
 ## Limits
 These are all by design.
@@ -67,10 +111,15 @@ These are all by design.
 - An insert goes by its index, and neither it nor a move reorders the list. So an afternoon span that's inserted at index 0 pushes the whole unpinned morning after it.
 - The lowest priority number gives first, so give what matters most the highest.
 - Times run from 0 to the largest Int, and those two ends stop a push as a pin does. The day has no other bounds than your pins, so a push can run past midnight. A span's `gap_after` also applies before a closing pin.
+- A span with no plan remembers nothing. It never regains what a push took, and never slides back.
+- Lengths come before starts. So giving back can leave a span later than it was, and later than planned, so that one before it can regain its length, whatever their priorities.
+- With `:later`, a shortened span doesn't take part, so it keeps its start.
 
 ## What's proved
-These hold for every input. rules.stet has their exact wording.
-- Spans keep their order and their required gaps, and never overlap. Only starts and lengths change.
+These hold for every input. rules.stet, give_back_rules.stet and proved.stet have their exact wording.
+
+Of an insert, a move or a lengthening:
+- Spans keep their order and their required gaps, and never overlap. Only starts and lengths change, and the planned start of a span that you move, other than by 0.
 - Pinned spans keep their starts, and neighbors on a side that you didn't permit are untouched.
 - No neighbor grows, or goes below its minimum.
 - No neighbor is shortened while there's usable free time on its side of the change. When an unpinned span is lengthened with `:both`, that goes for the free time on both sides, and it starts no earlier until the usable free time after it is gone.
@@ -81,6 +130,18 @@ These hold for every input. rules.stet has their exact wording.
 - These rules leave nothing open. When a change fits, only one agenda follows them all, and that's the one you get.
 - A change is refused only if no arrangement within these rules could make it. The change that's offered does fit, and no larger one could.
 - An insert is never offered at length 0. A refused insert has no offer only if no length of 1 or more that respects its minimum would fit at that start. A refused move or lengthening always has an offer.
+
+Of a shortening or a cancellation:
+- A cancellation always fits. A shortening fits just if it leaves the span its minimum, or 0 if it has none. Otherwise you're offered the most that the span can lose, and that fits.
+- The cancelled span is gone, or the shortened one has exactly the length that you asked for. No plan changes, but for its planned length as described above. Each effect says what happened to its span.
+- Spans keep their order and their required gaps, and pins keep their starts. Apart from the change itself, spans that don't take part are untouched.
+- No neighbor is shortened or grows beyond its plan, and no span starts before its floor.
+- No arrangement within those rules makes a neighbor longer, unless it takes time from one that goes first: a more important one, or an equal that wins the tie.
+- Each span starts where steps 2 and 3 above put it.
+- If every span carries a plan and is on it, then shortening one by as much as you lengthened it, or cancelling one that you inserted, brings back exactly your agenda, given the same direction each time.
+
+Of every call:
+- `with_plans` makes each span's times its plan, and changes nothing else.
 - `apply` fails just for an invalid list or index, and never panics or hangs. `:out_of_order` names the first span that starts too early. `:bad_index` holds the index that you gave, and comes only if the list is in order.
 
 ## Where the proofs stop
@@ -89,10 +150,10 @@ These hold for every input. rules.stet has their exact wording.
 - Priority is compared among the neighbors in one push, and so not across the two sides of an insert.
 
 ## What's checked at run time
-Each Span's limits, when you build it: no negative time, no length below its minimum, and no end after the largest Int. Likewise, a `:lengthen` can't be by less than 0. Breaking one of these panics in your code, before `apply` is called. Tests try both sides of each limit.
+Each Span's limits, when you build it: no negative time, no length below its minimum, and no end after the largest Int. Likewise, a `:lengthen` or a `:shorten` can't be by less than 0, and a Plan's times can't be negative. Breaking one of these panics in your code, before `apply` is called. Tests try both sides of each limit.
 
 ## What's only tested
 - The defaults of a Span's fields and of `direction`, `Span.end()`, and the wording of `Invalid`'s messages.
-- Speed. A script pushes a million spans, checks each one's length, and fails if a push takes 20 s of CPU time.
+- Speed. A script pushes a million spans, checks each one's length, and fails if a push takes 20 s of CPU time. Another has a million spans regain time, under the same limit.
 
 Tests also compare every kind of change with a slow model that makes it one tick at a time, as a check on the wording of the rules.

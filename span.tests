@@ -38,6 +38,16 @@ test "a span may be at its minimum, and may reach the largest Int" {
   expect built(end_of_time - 3, 2, 0, 1).gap_end() == end_of_time
 }
 
+fn built_plan(start: Int, length: Int) -> Plan { Plan { start, length } }
+
+test "a plan may hold any times from 0 up, and building one panics if either is negative" {
+  sim.allow_panics(1)
+  time = each(0, end_of_time)
+  expect built_plan(time, time).length == time
+  (start, length) = each((-1, 0), (0, -1))
+  expect tasks.isolated(() => built_plan(start, length)) fails tasks.StopReport { .. }
+}
+
 test "building a span panics if it's negative, below its minimum or past the largest Int" {
   sim.allow_panics(1)
   (start, length, min_length, gap_after) = each(
