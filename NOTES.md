@@ -27,10 +27,16 @@ None.
     on a side the furthest from the change.
 13. If every span carries a plan and is on it, and I lengthen one and then shorten it by as much, or
     insert one and then cancel it, giving the same direction each time, I get my agenda back exactly.
-14. No change gives a span a plan. A plan changes only when I move or shorten its span, other than
-    by 0: a move sets its start, and a shortening brings its length down to the new length.
+14. No change gives a span a plan. A plan changes only when I move, delay or shorten its span, other
+    than by 0: a move or a delay sets its start, and a shortening brings its length down to the new
+    length.
 15. A cancellation always fits. A shortening fits down to the span's minimum, or to 0 if it has none.
+16. A delayed span starts exactly as much later as I asked, or else I'm offered the largest delay
+    that fits. The spans before it are untouched, and no time is given back.
+17. Whenever moving a span later fits, so does delaying it by as much, in the same direction.
+18. A delayed span can be shortened by its own push, so rules 3 and 4 cover it: it gives after the
+    usable free time and the less important neighbors, and before any other neighbor.
 
 ## Other rules
-- A pinned span can't be moved, so a move of one is offered by 0.
+- A pinned span can't be moved or delayed, so either change to one is offered by 0.
 - An offer changes nothing until the caller applies it.
