@@ -1,6 +1,6 @@
-// Inserts, moves or lengthens one span in an agenda, and pushes its neighbors aside. A push uses up
-// free time first, and then shortens flexible spans by priority. Shortening or cancelling a span
-// gives time back, toward the plans that the spans carry.
+// Inserts, moves, lengthens or delays one span in an agenda, and pushes its neighbors aside. A push
+// uses up free time first, and then shortens flexible spans by priority. Shortening or cancelling a
+// span gives time back, toward the plans that the spans carry.
 
 pub module
 
@@ -32,6 +32,9 @@ pub type Change =
   | shorten(index: Int, by: Time)
   // Removes the span at `index`, along with its gap, and gives time back. This always fits.
   | cancel(index: Int)
+  // Starts the span at `index` later, as a move does. But once the free time has run out it can be
+  // shortened too, and gives before any neighbor of its own priority. Its planned length stays.
+  | delay(index: Int, by: Time)
 
 pub type Outcome =
   | fits(Revision)
@@ -172,7 +175,7 @@ pub fn apply(spans: [Span], change: Change, direction: Direction = :later) -> Ou
 
   match change {
     :insert(_, span) => push(with_inserted(spans, index, span), change, direction)
-    :move(_, _) | :lengthen(_, _) => push(spans, change, direction)
+    :move(_, _) | :lengthen(_, _) | :delay(_, _) => push(spans, change, direction)
     :shorten(_, by) => shorten(spans, index, by, direction)
     :cancel(_) => :fits(cancel(spans, index, direction))
   }
@@ -235,7 +238,7 @@ fn cancel(spans: [Span], index: Size, direction: Direction) -> Revision {
 
 fn Change.index(self) -> Int {
   match self {
-    :insert(index, _) | :move(index, _) | :lengthen(index, _) => index
+    :insert(index, _) | :move(index, _) | :lengthen(index, _) | :delay(index, _) => index
     :shorten(index, _) | :cancel(index) => index
   }
 }
@@ -246,6 +249,7 @@ inline fn largest_that_fits(slot: Slot, change: Change) -> Change? {
     :insert(index, _) => :insert(index, try slot.largest_insert())
     :move(index, by) => :move(index, slot.largest_move(by))
     :lengthen(index, by) => :lengthen(index, min(by, slot.largest_growth()))
+    :delay(index, by) => :delay(index, min(by, slot.largest_delay()))
     :shorten(_, _) | :cancel(_) => panic("only a push has a slot")
   }
 }
@@ -255,6 +259,7 @@ inline fn changed_span(slot: Slot, change: Change) -> Span {
     :insert(_, span) => span
     :move(_, by) => moved(slot.span(), by)
     :lengthen(_, by) => slot.grown(by)
+    :delay(_, by) => moved(slot.cut_for_delay(by), by)
     :shorten(_, _) | :cancel(_) => panic("only a push has a slot")
   }
 }

@@ -29,13 +29,13 @@ pub spec fn is_first_to_overlap(spans: [Span], index: Int) -> Bool {
 
 pub spec fn index_of(change: Change) -> Int {
   match change {
-    :insert(index, _) | :move(index, _) | :lengthen(index, _) => index
+    :insert(index, _) | :move(index, _) | :lengthen(index, _) | :delay(index, _) => index
     :shorten(index, _) | :cancel(index) => index
   }
 }
 
 pub spec fn is_push(change: Change) -> Bool {
-  change is :insert(_, _) | :move(_, _) | :lengthen(_, _)
+  change is :insert(_, _) | :move(_, _) | :lengthen(_, _) | :delay(_, _)
 }
 
 pub spec fn is_valid_request(spans: [Span], change: Change) -> Bool {
@@ -78,13 +78,8 @@ spec fn is_permitted(at: Int, index: Int, direction: Direction) -> Bool {
 pub spec fn is_as_asked(was: Span, now: Span, change: Change, direction: Direction) -> Bool {
   match change {
     :insert(_, span) => now == span
-    :move(_, by) => now.start == was.start + by
-      and now.length == was.length
-      and if by != 0 and was.plan is some(plan) {
-        now.plan is some(moved) and moved.start == now.start and moved.length == plan.length
-      } else {
-        now.plan == was.plan
-      }
+    :move(_, by) => is_moved_by(was, now, by) and now.length == was.length
+    :delay(_, by) => is_moved_by(was, now, by) and shortest(was) <= now.length <= was.length
     :lengthen(_, by) => now.length == was.length + by and now.plan == was.plan and match direction {
       :later => now.start == was.start
       :earlier => now.start == was.start - by
@@ -92,6 +87,16 @@ pub spec fn is_as_asked(was: Span, now: Span, change: Change, direction: Directi
     }
     :shorten(_, _) | :cancel(_) => false
   }
+}
+
+// The span starts later by exactly this much. Unless that's 0, any plan takes the new start.
+spec fn is_moved_by(was: Span, now: Span, by: Int) -> Bool {
+  now.start == was.start + by
+    and if by != 0 and was.plan is some(plan) {
+      now.plan is some(moved) and moved.start == now.start and moved.length == plan.length
+    } else {
+      now.plan == was.plan
+    }
 }
 
 // The free time between a span and the one before it, beyond the required gap. The ends of time
@@ -212,6 +217,7 @@ pub spec fn is_part_of(part: Change, whole: Change) -> Bool {
       and less.length <= span.length
     :move(_, by) => part is :move(_, less) and min(by, 0) <= less <= max(by, 0)
     :lengthen(_, by) => part is :lengthen(_, less) and less <= by
+    :delay(_, by) => part is :delay(_, less) and less <= by
     :shorten(_, by) => part is :shorten(_, less) and less <= by
     :cancel(_) => part is :cancel(_)
   }

@@ -79,6 +79,28 @@ pub fn Slot.largest_move(self, by: Int) -> Int {
   by.clamp(@earliest() - span.start, @latest() - span.gap_end())
 }
 
+// The most that the span can be delayed by: as far as it could move, and all that it can spare.
+pub fn Slot.largest_delay(self) -> Time {
+  proved require in_order(@spans)
+
+  span = @span()
+  if span.is_pinned { return 0 }
+  @latest() - span.gap_end() + span.spare()
+}
+
+// The span at its old start, less the part of a delay that it makes up itself. Once the free time
+// is gone, it's shortened along with the spans after it, as the first in their line.
+pub fn Slot.cut_for_delay(self, by: Time) -> Span {
+  proved require in_order(@spans) and by <= @largest_delay()
+
+  span = @span()
+  free_after = @later.free_limit - span.gap_end()
+  if by <= free_after { return span }
+  cut = by - free_after
+  made_up = cut - cut_from_second([span], @later.spans, cut)
+  Span { ..span, length: span.length - made_up }
+}
+
 fn Slot.may_grow_earlier(self) -> Bool { @direction.allows_earlier and not @span().is_pinned }
 
 // The most that the span can be lengthened by.

@@ -36,8 +36,13 @@ fn Model.slide(edit self, stop: Int, side: Side) {
   for at in min(@index, stop) + 1..max(@index, stop) { @spans[at].start += side.step }
 }
 
-// Finds one tick on any of the given sides of the changed span, and says which.
-fn Model.find_tick(edit self, sides: [Side]) -> Side? {
+fn Model.can_give(self, at: Int) -> Bool {
+  @spans[at].min_length is some(least) and least < @spans[at].length
+}
+
+// Finds one tick on any of the given sides of the changed span, and says which. Only a delayed span
+// can give that tick itself.
+fn Model.find_tick(edit self, sides: [Side], is_delayed: Bool = false) -> Side? {
   for side in sides {
     if @free_beside(@index, side) > 0 { return side }
     for at in @reachable(side) {
@@ -49,17 +54,16 @@ fn Model.find_tick(edit self, sides: [Side]) -> Side? {
   }
 
   var donors = List<(Side, Int)>()
+  if is_delayed and @can_give(@index) { donors.push((:later, @index)) }
   for side in sides {
     for at in @reachable(side) {
-      if @spans[at].min_length is some(least) and least < @spans[at].length {
-        donors.push((side, at))
-      }
+      if @can_give(at) { donors.push((side, at)) }
     }
   }
 
   (side, at) = try donors.min_by(donor => @spans[donor.1].priority)
   @spans[at].length -= 1
-  if side is :later { @spans[at].start += 1 }
+  if side is :later and at != @index { @spans[at].start += 1 }
   @slide(at, side)
   side
 }
@@ -149,6 +153,15 @@ fn Model.make(edit self, change: Change) -> Change? {
       }
 
       :move(index, done)
+    }
+    :delay(index, by) => {
+      while done < by and not is_pinned and @find_tick([Side.later], is_delayed: true) is not none {
+        @spans[index].start += 1
+        if edit @spans[index].plan is some(plan) { plan.start = @spans[index].start }
+        done += 1
+      }
+
+      :delay(index, done)
     }
     :lengthen(index, by) => {
       sides = @sides.filter(side => side is :later or not is_pinned)
@@ -276,6 +289,11 @@ test "moves and overruns agree with the model" (shapes: List<Shape>, by: Amount)
   }
 }
 
+test "delays agree with the model" (shapes: List<Shape>, by: Amount) {
+  spans = laid_out(shapes)
+  for index in 0..spans.size { expect_as_modeled(spans, index, :delay(index, by)) }
+}
+
 test "inserts agree with the model" (shapes: List<Shape>, added: Shape, offset: Amount) {
   spans = laid_out(shapes)
   for index in 0..=spans.size {
@@ -334,6 +352,7 @@ test "changes at the end of time agree with the model" (
     expect_as_modeled(spans, index, :move(index, by))
     expect_as_modeled(spans, index, :move(index, -by))
     expect_as_modeled(spans, index, :lengthen(index, by))
+    expect_as_modeled(spans, index, :delay(index, by))
     expect_as_modeled(spans, index, :shorten(index, by))
     expect_as_modeled(spans, index, :cancel(index))
   }
@@ -354,7 +373,8 @@ test "a long push agrees with the model" {
 
   spans.push(Span { start: 900, length: 0, is_pinned: true })
   index = rng.between(100, 200)
-  expect_as_modeled(spans, index, :lengthen(index, by: each(20, 70, 200)))
+  by = each(20, 70, 200)
+  expect_as_modeled(spans, index, each(:lengthen(index, by), :delay(index, by)))
 }
 
 // Here the floors trap free time all along the row, and there's too little for every span.

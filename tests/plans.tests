@@ -3,6 +3,7 @@
 import ripple { Change, Direction, Effect, Plan, Revision, Span, apply, with_plans }
 import sim
 import tasks
+import ./helpers { plans, revised, times }
 
 const unplanned_morning: List<Span> = [
   Span { start: 600, length: 30 },                               // A
@@ -15,18 +16,6 @@ const unplanned_morning: List<Span> = [
 fn printed_morning() -> List<Span> { with_plans(unplanned_morning) }
 
 fn late_morning() -> List<Span> { revised(printed_morning(), :lengthen(0, by: 25)).spans }
-
-fn revised(spans: [Span], change: Change, direction: Direction = :later) -> Revision {
-  :fits(revision) = apply(spans, change, direction) else panic("the change should have fit")
-  revision
-}
-
-// Writes each span as its start and length, as in "630/30".
-fn times(spans: [Span]) -> Text { spans.map(span => "{span.start}/{span.length}").join(" ") }
-
-fn plans(spans: [Span]) -> Text {
-  spans.map(span => span.plan.map(plan => "{plan.start}/{plan.length}") else "none").join(" ")
-}
 
 test "one call makes every span's times its plan, in place of any that it had" {
   expect plans(printed_morning()) == "600/30 630/30 660/20 680/30 720/60"
