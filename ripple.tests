@@ -102,7 +102,7 @@ test "a pinned span can't be moved" {
 
 test "a change of nothing touches nothing" {
   index = each(0..6)
-  change: Change = each(:move(index, by: 0), :lengthen(index, by: 0))
+  change: Change = each(:move(index, by: 0), :lengthen(index, by: 0), :delay(index, by: 0))
   expect apply(morning, change, each(Direction.all))
     == :fits(Revision { spans: morning, effects: List.filled(6, Effect.untouched) })
 }
@@ -288,6 +288,7 @@ test "the first span at fault is named, even if the index is bad too" {
     :insert(index, morning[5]),
     :shorten(index, by: 1),
     :cancel(index),
+    :delay(index, by: 1),
   )
 
   expect apply(spans, change) fails :out_of_order(2)
@@ -299,6 +300,7 @@ test "an index outside the agenda is rejected" {
   expect apply(morning, :move(index, by: 1)) fails :bad_index(index)
   expect apply(morning, :shorten(index, by: 1)) fails :bad_index(index)
   expect apply(morning, :cancel(index)) fails :bad_index(index)
+  expect apply(morning, :delay(index, by: 1)) fails :bad_index(index)
 }
 
 test "an insert can't be beyond the end" {

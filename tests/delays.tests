@@ -1,6 +1,8 @@
 // Delays, which a span can make up by being shortened.
 
-import ripple { Direction, Effect, Revision, Span, apply, with_plans }
+import ripple { Change, Direction, Effect, Revision, Span, apply, with_plans }
+import sim
+import tasks
 import ./helpers { plans, revised, times }
 
 const unplanned_morning: List<Span> = [
@@ -64,4 +66,70 @@ test "a delay gives no span a plan" {
   late = revised(unplanned_morning, :delay(1, by: 4)).spans
   expect times(late) == "600/30 634/26 660/30 690/30 720/60"
   expect plans(late) == "none none none none none"
+}
+
+// There are 4 free before the pin, and each of the three spans can spare 5.
+fn row(priorities: [Int]) -> List<Span> {
+  spans = List.filled_by(3, i => {
+    Span { start: i * 20, length: 20, min_length: 15, priority: priorities[i] }
+  })
+
+  spans + [Span { start: 64, length: 0, is_pinned: true }]
+}
+
+test "a delayed span keeps its length while there's free time to use, whatever its priority" {
+  spans = row([-1, 0, 0])
+  expect times(revised(spans, :delay(0, by: 4)).spans) == "4/20 24/20 44/20 64/0"
+  expect times(revised(spans, :delay(0, by: 5)).spans) == "5/19 24/20 44/20 64/0"
+  expect times(revised(spans[..3], :delay(0, by: 500)).spans) == "500/20 520/20 540/20"
+}
+
+test "a delayed span gives after a less important neighbor, and before an equal" {
+  (by, expected) = each(
+    (7, "7/20 27/20 47/17 64/0"),
+    (12, "12/17 29/20 49/15 64/0"),
+    (17, "17/15 32/17 49/15 64/0"),
+  )
+
+  expect times(revised(row([1, 1, 0]), :delay(0, by)).spans) == expected
+}
+
+test "against the direction, a delayed span gives even if its neighbors are less important" {
+  expect times(revised(row([1, 0, 0]), :delay(0, by: 3), :earlier).spans) == "3/17 20/20 40/20 64/0"
+}
+
+test "a delay takes nothing from the spans before it, even with both" {
+  expect times(revised(row([0, 0, 1]), :delay(2, by: 9), :both).spans) == "0/20 20/20 49/15 64/0"
+  expect apply(row([0, 0, 1]), :delay(2, by: 10), :both) == :no_room(:delay(2, by: 9))
+}
+
+test "a delay gives no time back, and by 0 it leaves the plan alone" {
+  late = revised(morning(), :lengthen(0, by: 12)).spans
+  direction = each(Direction.all)
+  expect revised(late, :delay(each(1, 2), by: 0), direction) == untouched(late)
+
+  later = revised(late, :delay(2, by: 3), direction).spans
+  expect times(later) == "600/42 642/20 665/25 690/30 720/60"
+  expect plans(later) == "600/30 630/30 665/30 690/30 720/60"
+}
+
+test "a pinned span can't be delayed, even if it has time to spare" {
+  spans = [Span { start: 600, length: 30, min_length: 10, is_pinned: true }]
+  expect apply(spans, :delay(0, by: 5), each(Direction.all)) == :no_room(:delay(0, by: 0))
+}
+
+test "a span whose minimum is 0 can be delayed until nothing is left, even at the end of time" {
+  all = Int.max_value()
+  spans = [Span { start: 0, length: all - 2, min_length: 0, gap_after: 2 }]
+  expect apply(spans, :delay(0, by: all)) == :no_room(:delay(0, by: all - 2))
+  expect times(revised(spans, :delay(0, by: all - 2)).spans) == "{all - 2}/0"
+}
+
+fn running_late(by: Int) -> Change { :delay(1, by) }
+
+test "building a change panics if it delays by less than 0" {
+  sim.allow_panics(1)
+  expect apply(morning(), running_late(0)) is :fits(_)
+  by = each(-1, Int.min_value())
+  expect tasks.isolated(() => running_late(by)) fails tasks.StopReport { .. }
 }

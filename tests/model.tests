@@ -310,6 +310,22 @@ test "shortenings and cancellations agree with the model" (shapes: List<Shape>, 
   }
 }
 
+test "a delay fits whenever a move does, and costs no neighbor more" (
+  shapes: List<Shape>,
+  by: Amount,
+) {
+  spans = laid_out(shapes)
+  direction = each(Direction.all)
+  for index in 0..spans.size {
+    :fits(moved) = apply(spans, :move(index, by), direction) else continue
+    :fits(delayed) = apply(spans, :delay(index, by), direction) else panic("the delay should fit")
+    for at, span in delayed.spans {
+      expect span.start <= moved.spans[at].start
+      expect at == index or span.length >= moved.spans[at].length
+    }
+  }
+}
+
 // Makes a change, and then one that should undo it.
 fn expect_undone(spans: [Span], change: Change, undo: Change) {
   for direction in Direction.all {
