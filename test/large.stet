@@ -16,6 +16,30 @@ fn apply_in_time(spans: [Span], change: Change) -> Outcome {
   tasks.isolated(limits: limits, () => ripple.apply(spans, change, :both))
 }
 
+// Delays the second span by 2 more than the free time and the less important spans can cover.
+fn delay_near_the_start(spans: [Span]) {
+  most = (count - 1) * 5
+  if apply_in_time(spans, :delay(1, most + 1)) != :no_room(:delay(1, most)) {
+    panic("the offer should include the span's own spare time")
+  }
+
+  priority = spans[1].priority
+  by = count - 1 + spans[2..count].count(span => span.priority < priority) * 4 + 2
+  began = Clock.monotonic()
+  :fits(revision) = apply_in_time(spans, :delay(1, by)) else panic("the delay should fit")
+  Console.print("a delay took {Clock.monotonic() - began}")
+
+  if revision.spans[0] != spans[0] { panic("the span before the delay should be untouched") }
+  if revision.spans[1] != Span { ..spans[1], start: spans[1].start + by, length: 8 } {
+    panic("the delayed span should have made up 2")
+  }
+
+  for i in 2..count {
+    cut = if spans[i].priority < priority { 4 } else { 0 }
+    if revision.spans[i].length != 10 - cut { panic("span {i} should have given {cut}") }
+  }
+}
+
 fn main() {
   // Each span has 1 free after it and 4 to spare.
   var spans = List.filled_by(count, i => {
@@ -23,6 +47,8 @@ fn main() {
   })
 
   spans.push(Span { start: count * 11, length: 0, is_pinned: true })
+  delay_near_the_start(spans)
+
   most = count + (count - 1) * 4
   if apply_in_time(spans, :lengthen(middle, most + 1)) != :no_room(:lengthen(middle, most)) {
     panic("the offer should be all of the free and spare time")
