@@ -102,6 +102,21 @@ pub fn apply(spans: [Span], change: Change, direction: Direction = :later) -> Ou
         and rules.follows_priority_across(was, now.spans, at))
   }
 
+  claim if succeeds and result is :fits(now) and change is :delay(_, _) {
+    rules.delayed_gives_in_turn(was, now.spans, at, direction)
+  }
+
+  // A delay leaves the spans before it alone, and never has a span start or end earlier.
+  claim if succeeds and result is :fits(now) and change is :delay(_, _) {
+    every i, span in now.spans {
+      (i >= at or span == spans[i])
+        and span.start >= spans[i].start
+        and span.start + span.length >= spans[i].start + spans[i].length
+    }
+  }
+
+  claim if succeeds and change is :delay(_, 0) { result is :fits(now) and now.spans == spans }
+
   // Those rules leave nothing open, so no other answer could meet them.
   claim if succeeds and is_push and result is :fits(now) {
     every other: List<Span> {
@@ -113,9 +128,7 @@ pub fn apply(spans: [Span], change: Change, direction: Direction = :later) -> Ou
   // or at no cost. This doesn't depend on what the rules above count as usable.
   claim if succeeds and is_push and result is :fits(now) {
     every other: List<Span> {
-      if rules.makes(other, was, change, direction) {
-        rules.is_no_kinder(other, was, now.spans, at)
-      }
+      if rules.makes(other, was, change, direction) { rules.is_no_kinder(other, was, now.spans) }
     }
   }
 

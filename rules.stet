@@ -208,6 +208,33 @@ pub spec fn follows_priority_across(before: [Span], after: [Span], index: Int) -
   }
 }
 
+// A delayed span was shortened only if the free time that it could use is gone, and each less
+// important neighbor that could have helped is at its minimum. If any other neighbor was shortened,
+// the delayed span is at its own minimum.
+pub spec fn delayed_gives_in_turn(
+  before: [Span],
+  after: [Span],
+  index: Int,
+  direction: Direction,
+) -> Bool {
+  after.size == before.size
+    and 0 <= index < after.size
+    and (every at in index + 1..=after.size {
+      is_in_reach = is_permitted(at - 1, index, direction) and is_usable(before, at, index)
+      if after[index].length < before[index].length and is_in_reach {
+        free_before(after, at) == 0
+          and if before[at - 1].priority < before[index].priority {
+            after[at - 1].length == shortest(before[at - 1])
+          }
+      }
+    })
+    and every i in index + 1..after.size {
+      if after[i].length < before[i].length and before[i].priority >= before[index].priority {
+        after[index].length == shortest(before[index])
+      }
+    }
+}
+
 // `part` is the same change as `whole`, or a smaller one that goes the same way.
 pub spec fn is_part_of(part: Change, whole: Change) -> Bool {
   index_of(part) == index_of(whole) and match whole {
@@ -249,6 +276,7 @@ pub spec fn is_by_the_rules(
     and follows_priority(before, after, index)
     and nearest_gives_first(before, after, index)
     and stops_when_absorbed(before, after, index)
+    and (if change is :delay(_, _) { delayed_gives_in_turn(before, after, index, direction) })
     and if grows_both_ways(before[index], change, direction) {
       uses_later_time_first(before, after, index)
         and uses_both_sides_first(before, after, index)
@@ -260,12 +288,13 @@ spec fn grows_both_ways(span: Span, change: Change, direction: Direction) -> Boo
   change is :lengthen(_, _) and direction is :both and not span.is_pinned
 }
 
-// For each neighbor that `after` shortens, `other` shortens one that's at least as important.
-pub spec fn is_no_kinder(other: [Span], before: [Span], after: [Span], index: Int) -> Bool {
+// For each span that `after` shortens, `other` shortens one that's at least as important. A delayed
+// span counts as any other does, and no other push shortens its own span.
+pub spec fn is_no_kinder(other: [Span], before: [Span], after: [Span]) -> Bool {
   other.size == after.size == before.size and every i, span in after {
-    if i != index and span.length < before[i].length {
+    if span.length < before[i].length {
       any j in 0..other.size {
-        j != index and other[j].length < before[j].length and before[j].priority >= span.priority
+        other[j].length < before[j].length and before[j].priority >= span.priority
       }
     }
   }

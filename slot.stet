@@ -4,7 +4,7 @@ part proofs/slot
 
 import ./mirror { is_mirror_of, mirror, mirror_image, mirrored }
 import ./rules
-import ./shorten { cut_from_second, exhausts, gives_before, is_fair_split, reaches }
+import ./shorten { cut_from_second, exhausts, gives_before, is_cut_of, is_fair_split, reaches }
 import ./span { Span, Time, end_of_time, in_order }
 import ./stretch { Stretch, time_taken }
 
@@ -92,6 +92,9 @@ pub fn Slot.largest_delay(self) -> Time {
 // is gone, it's shortened along with the spans after it, as the first in their line.
 pub fn Slot.cut_for_delay(self, by: Time) -> Span {
   proved require in_order(@spans) and by <= @largest_delay()
+  claim is_cut_of(result, @span()) and result.gap_end() + by <= @latest()
+  claim @span().length - result.length <= by
+  claim @takes_its_turn(result.length, result.gap_end() + by)
 
   span = @span()
   free_after = @later.free_limit - span.gap_end()
@@ -167,6 +170,10 @@ pub fn Slot.filled_with(self, span: Span) -> List<Span> {
     rules.follows_priority_across(@spans, result, @index)
   }
 
+  claim if @takes_its_turn(span.length, span.gap_end()) {
+    rules.delayed_gives_in_turn(@spans, result, @index, @direction)
+  }
+
   var spans = copy @spans
   spans[@index] = span
   @push_earlier(edit spans)
@@ -174,6 +181,7 @@ pub fn Slot.filled_with(self, span: Span) -> List<Span> {
   proof later_ones_are_untouched(self, spans)
   proof earlier_ones_are_untouched(self, spans)
   proof sides_take_turns(self, spans)
+  proof delayed_takes_its_turn(self, spans)
   spans
 }
 
@@ -230,6 +238,22 @@ pub spec fn Slot.is_fair(self, span: Span) -> Bool {
   from_earlier = @earlier.cut_for(end_of_time - span.start)
   (from_later == 0 and from_earlier == 0)
     or is_fair_split(@later.spans, from_later, @earlier.spans, from_earlier)
+}
+
+// With this length, and its gap ending at `edge`, the span has given only after the free time and
+// the less important spans after it, and before the rest of them.
+pub spec fn Slot.takes_its_turn(self, length: Int, edge: Int) -> Bool {
+  span = @span()
+  has_given = length < span.length
+  has_more = length != span.length - span.spare()
+  cut = @later.cut_for(edge)
+  (if has_given { edge >= @later.free_limit }) and every other in @later.spans {
+    if other.priority < span.priority {
+      not has_given or exhausts(@later.spans, cut, other.priority)
+    } else {
+      not has_more or not reaches(@later.spans, cut, other.priority)
+    }
+  }
 }
 
 pub spec fn others_in_order(spans: [Span], index: Int) -> Bool {

@@ -14,9 +14,7 @@ pub proof fn no_arrangement_is_kinder(
   require in_order_up_to(before, index_of(change))
   require is_by_the_rules(before, after, change, direction)
   claim every other: List<Span> {
-    if makes(other, before, change, direction) {
-      is_no_kinder(other, before, after, index_of(change))
-    }
+    if makes(other, before, change, direction) { is_no_kinder(other, before, after) }
   } by {
     is_not_kinder(other, before, after, change, direction)
   }
@@ -36,22 +34,19 @@ proof fn is_not_kinder(
 ) {
   require in_order_up_to(before, index_of(change))
   require is_by_the_rules(before, after, change, direction), makes(other, before, change, direction)
-  claim is_no_kinder(other, before, after, index_of(change))
+  claim is_no_kinder(other, before, after)
 
-  index = index_of(change)
   prove every i, span in after {
-    if i != index and span.length < before[i].length {
-      not spares(other, before, index, span.priority)
-    }
+    if span.length < before[i].length { not spares(other, before, span.priority) }
   } by {
     cannot_be_spared(other, before, after, change, direction, i)
   }
 }
 
-// No neighbor with at least this priority is shortened.
-spec fn spares(other: [Span], before: [Span], index: Int, priority: Int) -> Bool {
+// No span with at least this priority is shortened.
+spec fn spares(other: [Span], before: [Span], priority: Int) -> Bool {
   other.size == before.size and every j in 0..other.size {
-    j == index or other[j].length >= before[j].length or before[j].priority < priority
+    other[j].length >= before[j].length or before[j].priority < priority
   }
 }
 
@@ -65,11 +60,13 @@ proof fn cannot_be_spared(
 ) {
   require in_order_up_to(before, index_of(change))
   require is_by_the_rules(before, after, change, direction), makes(other, before, change, direction)
-  require 0 <= cut < after.size, cut != index_of(change), after[cut].length < before[cut].length
-  claim not spares(other, before, index_of(change), after[cut].priority)
+  require 0 <= cut < after.size, after[cut].length < before[cut].length
+  claim not spares(other, before, after[cut].priority)
 
   index = index_of(change)
-  if spares(other, before, index, after[cut].priority) {
+  if cut == index {
+    delayed_is_no_shorter(other, before, after, change, direction)
+  } else if spares(other, before, after[cut].priority) {
     // No pin hides the shortened span, so the time that it gave did go to the change.
     shortened_is_in_reach(before, after, index, direction, cut)
     both_ways = grows_both_ways(before[index], change, direction)
@@ -80,6 +77,32 @@ proof fn cannot_be_spared(
     if both_ways or cut < index {
       starts_no_earlier(other, before, after, index, direction, cut, index)
     }
+  }
+}
+
+// A delayed span that was shortened is packed against the wall after it. So it could only be longer
+// at the cost of a neighbor that's at least as important.
+proof fn delayed_is_no_shorter(
+  other: [Span],
+  before: [Span],
+  after: [Span],
+  change: Change,
+  direction: Direction,
+) {
+  spec index = index_of(change)
+
+  require is_by_the_rules(before, after, change, direction), makes(other, before, change, direction)
+
+  claim other[index].length <= after[index].length or any j in index + 1..other.size {
+    other[j].length < before[j].length and before[j].priority >= before[index].priority
+  }
+
+  spares_the_rest = every j in index + 1..other.size {
+    other[j].length >= before[j].length or before[j].priority < before[index].priority
+  }
+
+  if after[index].length < other[index].length and spares_the_rest and direction is not :earlier {
+    ends_no_later(other, before, after, index, direction, index, index + 1)
   }
 }
 
@@ -217,7 +240,9 @@ proof fn is_no_shorter(
   claim after[cut].length >= other[cut].length
 
   index = index_of(change)
-  if cut != index and after[cut].length < other[cut].length {
+  if cut == index {
+    delayed_is_no_shorter(other, before, after, change, direction)
+  } else if after[cut].length < other[cut].length {
     shortened_is_in_reach(before, after, index, direction, cut)
     both_ways = grows_both_ways(before[index], change, direction)
     prove every j in 0..after.size {

@@ -185,6 +185,16 @@ proof fn pair_takes_turns(slot: Slot, after: [Span], early: Int, late: Int) {
   claim take_turns(slot.spans, after, early, late)
 }
 
+proof fn delayed_takes_its_turn(slot: Slot, after: [Span]) {
+  require slot.gave_way_later(after), slot.cut_later(after), slot.shortened_later(after)
+  claim if slot.takes_its_turn(after[slot.index].length, after[slot.index].gap_end()) {
+    rules.delayed_gives_in_turn(slot.spans, after, slot.index, slot.direction)
+  }
+
+  stop = slot.index + 1 + slot.later.spans.size
+  prove every i in slot.index + 1..stop { slot.spans[i] == slot.later.spans[i - slot.index - 1] }
+}
+
 // However the neighbors are arranged within the rules, the slot's span stays inside its limits.
 pub proof fn no_arrangement_has_more_room(slot: Slot) {
   claim every other: List<Span> {
