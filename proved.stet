@@ -18,6 +18,17 @@ pub fn offer_fits(spans: [Span], change: Change, direction: Direction) -> Bool {
   retry is :fits(_)
 }
 
+// Whenever moving a span later fits, so does delaying it by as much.
+pub fn delay_fits_if_move_does(spans: [Span], index: Int, by: Time, direction: Direction) -> Bool {
+  claim result
+
+  outcome = apply(spans, :move(index, by), direction) catch _ { return true }
+  :fits(moved) = outcome else return true
+  prove rules.makes(moved.spans, spans, :delay(index, by), direction)
+  delayed = apply(spans, :delay(index, by), direction) catch _ { return false }
+  delayed is :fits(_)
+}
+
 // If every span is on its plan, shortening one by as much as it was lengthened brings the agenda
 // back.
 pub fn lengthening_is_undone(spans: [Span], index: Int, by: Time, direction: Direction) -> Bool {
