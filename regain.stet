@@ -25,6 +25,8 @@ pub fn regain(edit spans: [Span], wall: Time, site: Site) {
   for done, i in order {
     invariant has_grown(old spans, spans, site) and accounts_for(free.amounts, spans, wall)
     invariant every k in done..order.size { spans[order[k]] == (old spans)[order[k]] }
+
+    // Each span that has had its turn has all that it could regain.
     invariant every k in 0..done { has_its_due(old spans, spans, wall, site, order[k]) }
 
     spec earlier = spans

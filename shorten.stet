@@ -17,6 +17,8 @@ pub fn shorten(edit spans: [Span], amount: Time) {
   if amount == 0 { return }
   var order = List.filled_by(spans.size, i => i), left: Time = amount
   order.sort_by_int(i => spans[i].priority)
+
+  // The sort is stable, so this is the order in which the spans give.
   prove every a in 0..order.size {
     every b in a + 1..order.size {
       gives_before(spans[order[a]], order[a], spans[order[b]], order[b])
@@ -26,6 +28,8 @@ pub fn shorten(edit spans: [Span], amount: Time) {
   for done, i in order {
     invariant spans.sum(span => span.length) - left == (old spans).sum(span => span.length) - amount
     invariant left == 0 or every k in 0..done { spans[order[k]].spare() == 0 }
+
+    // No span has given out of turn.
     invariant cut_by_priority(old spans, spans)
 
     cut = min(left, spans[i].spare())

@@ -267,25 +267,6 @@ proof fn row_is_lawful(
   claim is_same_outside(before, other, bounds)
 }
 
-proof fn agenda_is_no_better(
-  before: [Span],
-  after: [Span],
-  other: [Span],
-  was: [Span],
-  now: [Span],
-  row: [Span],
-  bounds: Bounds,
-  scope: rules.Scope,
-) {
-  require bounds.site.split == scope.split - bounds.from
-  require is_same_outside(before, after, bounds), is_same_outside(before, other, bounds)
-  require is_row_of(was, before, bounds),
-    is_row_of(now, after, bounds),
-    is_row_of(row, other, bounds)
-  require is_no_better_row(row, was, now, bounds.site)
-  claim rules.is_no_better(other, before, after, scope)
-}
-
 proof fn agenda_follows_the_rules(
   before: [Span],
   after: [Span],
@@ -306,6 +287,5 @@ proof fn agenda_follows_the_rules(
   } by {
     row = other[bounds.from..bounds.to]
     row_is_lawful(before, other, was, row, bounds, scope)
-    agenda_is_no_better(before, after, other, was, now, row, bounds, scope)
   }
 }
