@@ -148,20 +148,25 @@ These are all by design.
 - With `:later`, a shortened span doesn't take part, so it keeps its start.
 
 ## What's proved
-These hold for every input. rules.stet, give_back_rules.stet and proved.stet have their exact wording.
+These hold for every input. rules.stet, give_back_rules.stet and proved.stet have their exact wording. Free time is "usable" if a push could reach it without moving a pin, or a neighbor on a side that you didn't permit.
 
 Of an insert, a move, a lengthening or a delay:
-- Spans keep their order and their required gaps, and never overlap. Only starts and lengths change, and the planned start of a span that you move or delay, other than by 0.
+- Spans keep their order and their required gaps, and never overlap. Only starts and lengths change, except that a move or a delay also sets its span's planned start, unless it's by 0.
 - Pinned spans keep their starts, and neighbors on a side that you didn't permit are untouched.
 - No neighbor grows, or goes below its minimum.
-- No neighbor is shortened while there's usable free time on its side of the change. When an unpinned span is lengthened with `:both`, that goes for the free time on both sides, and it starts no earlier until the usable free time after it is gone.
-- No neighbor is shortened while a less important one on the same side could still give, or a nearer one that's just as important. When an unpinned span is lengthened with `:both`, priority holds across the two sides as well, and in a tie the later side gives first.
+- No neighbor is shortened while there's usable free time on its side of the change.
+- No neighbor is shortened while a less important one on the same side could still give, or a nearer one that's just as important.
 - No span is shortened if any arrangement that keeps order, gaps, pins, minimums and your direction could make the same change by shortening only less important ones, or none.
-- A neighbor is pushed only as far as the one beside it forces it. Once one holds its ground, it and all beyond it are untouched.
+- A neighbor is pushed only as far as the one beside it forces it. Those that the push doesn't reach are untouched.
 - The changed span gets exactly what was asked for, and each effect says what happened to its span.
-- These rules leave nothing open. When a change fits, only one agenda follows them all, and that's the one you get.
+- These rules, with those in the next two lists, leave nothing open. When a change fits, only one agenda follows them all, and that's the one you get.
 - A change is refused only if no arrangement within these rules could make it. The change that's offered does fit, and no larger one could.
 - An insert is never offered at length 0. A refused insert has no offer only if no length of 1 or more that respects its minimum would fit at that start. A refused move, lengthening or delay always has an offer.
+
+Of lengthening an unpinned span with `:both`, as well:
+- It grows at its start only once the usable free time after it is gone.
+- No neighbor is shortened while there's usable free time on either side.
+- The less important neighbor gives first, whichever side it's on. In a tie the later side does.
 
 Of a delay, as well:
 - The span starts exactly as much later as you asked. It doesn't grow or go below its minimum, and its planned length stays.
@@ -170,13 +175,14 @@ Of a delay, as well:
 - Whenever moving a span later fits, so does delaying it by as much, in the same direction.
 
 Of a shortening or a cancellation:
-- A cancellation always fits. A shortening fits just if it leaves the span its minimum, or 0 if it has none. Otherwise you're offered the most that the span can lose, and that fits.
-- The cancelled span is gone, or the shortened one has exactly the length that you asked for. No plan changes, but for its planned length as described above. Each effect says what happened to its span.
+- A cancellation always fits. A shortening fits down to the span's minimum, or to 0 if it has none. Otherwise you're offered the most that the span can lose, and that fits.
+- The cancelled span is gone, or the shortened one has exactly the length that you asked for. Each effect says what happened to its span.
+- No plan changes, except that a shortening brings its span's planned length down to the new length, if it was longer and the shortening isn't by 0.
 - Spans keep their order and their required gaps, and pins keep their starts. Apart from the change itself, spans that don't take part are untouched.
 - No neighbor is shortened or grows beyond its plan, and no span starts before its floor.
 - No arrangement within those rules makes a neighbor longer, unless it takes time from one that goes first: a more important one, or an equal that wins the tie.
-- Each span starts where steps 2 and 3 above put it.
-- If every span carries a plan and is on it, then shortening one by as much as you lengthened it, or cancelling one that you inserted, brings back exactly your agenda, given the same direction each time.
+- Each unpinned span that takes part starts where steps 2 and 3 of "Giving time back" put it.
+- If every span carries a plan and is on it, your very next change can undo a lengthening or an insert. Shorten the span by as much, or cancel it, with the same direction, and you get your agenda back exactly.
 
 Of every call:
 - `with_plans` makes each span's times its plan, and changes nothing else.
@@ -186,6 +192,7 @@ Of every call:
 - They take the claims of Stet's standard library as given, such as that its sort is stable. They don't cover running out of memory.
 - "Usable" free time, "any arrangement" and "no larger one" all take your change exactly as asked, within the limits above. They don't consider another start for an insert, the other end of a lengthened span, or shortening the changed span in place of a neighbor, unless it's delayed.
 - Priority is compared among the neighbors in one push, and so not across the two sides of an insert.
+- Getting your agenda back is proved for one change that's undone at once, and not for several in a row.
 
 ## What's checked at run time
 Each Span's limits, when you build it: no negative time, no length below its minimum, and no end after the largest Int. Likewise, a `:lengthen`, a `:delay` or a `:shorten` can't be by less than 0, and a Plan's times can't be negative. Breaking one of these panics in your code, before `apply` is called. Tests try both sides of each limit.
