@@ -1,7 +1,7 @@
 // The free time in a row of spans, as they grow into it.
 
-import ./span { Span, Time, in_order }
-import ./stretch { time_taken }
+import ./row { lies_before, next_start, time_taken }
+import ./span { Span, Time }
 
 pub type FreeTime {
   // What's left between each span and the next.
@@ -21,7 +21,7 @@ pub spec fn FreeTime.after(self, index: Int) -> Int {
 }
 
 pub fn FreeTime.new(spans: [Span], wall: Time) -> FreeTime {
-  proved require in_order(spans) and every span in spans { span.gap_end() <= wall }
+  proved require lies_before(spans, wall)
   claim result.amounts.size == spans.size
   claim every i, span in spans {
     span.start + time_taken(spans[i..]) + result.after(i) == wall
@@ -86,10 +86,7 @@ pub spec fn is_taken_from(before: [Time], after: [Time], index: Int, total: Int)
 
 proof fn adds_up(spans: [Span], amounts: [Time], wall: Int) {
   require amounts.size == spans.size
-  require every i, span in spans {
-    span.gap_end() + amounts[i] == (spans.get(i + 1)?.start else wall)
-  }
-
+  require every i, span in spans { span.gap_end() + amounts[i] == next_start(spans, i, wall) }
   claim every i, span in spans {
     span.start + time_taken(spans[i..]) + amounts[i..].sum() == wall
   }

@@ -2,11 +2,14 @@
 
 part proofs/give_back
 
+import ./direction { Direction }
 import ./give_back_rules as rules
 import ./regain { Site, full_length, has_its_due, is_possible, regain, takes_from_one_ahead }
-import ./slot { Direction }
-import ./span { Span, Time, end_of_time, in_order }
-import ./stretch { frontier_at, time_taken }
+import ./row {
+  could_end_by, fits_before, frontier_at, in_order, lies_before, lies_between, next_start,
+  time_taken,
+}
+import ./span { Span, Time, end_of_time }
 
 // The spans that take part are all in one row, and no other is touched.
 pub fn give_back(edit spans: [Span], site: Site, direction: Direction) {
@@ -44,8 +47,6 @@ pub fn give_back(edit spans: [Span], site: Site, direction: Direction) {
 fn restore(edit spans: [Span], edge: Time, wall: Time, site: Site) {
   proved require lies_between(spans, edge, wall) and site.split <= spans.size
   claim is_restored(old spans, spans, edge, wall, site)
-
-  proof ends_by_the_wall(spans, edge, wall)
 
   // With every span as early as it may be, all the time that one could regain comes after it.
   start_soonest(edit spans, edge)
@@ -118,12 +119,13 @@ fn push_apart(edit spans: [Span]) {
 
 // Slides each span that's early toward its goal, as far as it can without pushing the next.
 fn slide_toward_plans(edit spans: [Span], wall: Time) {
-  proved require lies_between(spans, 0, wall)
-  claim slid(old spans, spans, wall)
+  proved require lies_before(spans, wall)
+  claim slid(old spans, spans, wall) and lies_before(spans, wall)
 
   var next = wall
   for at, edit span in reverse spans {
     invariant next == next_start(spans, at - 1, wall) >= next_start(old spans, at - 1, wall)
+    invariant next <= wall and every i in at..spans.size { spans[i].gap_end() <= wall }
     invariant every i in at..spans.size {
       latest = next_start(spans, i, wall) - spans[i].length - spans[i].gap_after
       spans[i].start == max((old spans)[i].start, min(aim((old spans)[i]), latest))

@@ -3,8 +3,8 @@
 part proofs/regain
 
 import ./free_time { FreeTime, is_taken_from }
-import ./span { Span, Time, in_order }
-import ./stretch { time_taken }
+import ./row { could_end_by, lies_before, time_taken }
+import ./span { Span, Time }
 
 // Where a change was made. The spans before `split` are its earlier side, and the rest its later
 // side. If a span was shortened, it's the last on the earlier side.
@@ -14,7 +14,7 @@ pub data Site { split: Size, has_shortened: Bool }
 // they meet the wall. The highest priority goes first. Among equals the earlier side does, and on a
 // side the furthest from the change. No start changes, so the spans may overlap afterward.
 pub fn regain(edit spans: [Span], wall: Time, site: Site) {
-  proved require in_order(spans) and every span in spans { span.gap_end() <= wall }
+  proved require lies_before(spans, wall)
   proved require site.split <= spans.size
   claim is_possible(spans, old spans, wall, site)
   claim every i, span in spans { span == Span { ..(old spans)[i], length: span.length } }
@@ -34,7 +34,7 @@ pub fn regain(edit spans: [Span], wall: Time, site: Site) {
     gain = free.take_after(i, missing(spans[i], i, site))
     spans[i].length += gain
     proof still_accounts_for(amounts, free.amounts, earlier, spans, wall, i, gain)
-    proof ran_out(amounts, free.amounts, i, gain)
+    proof taken_after(amounts, free.amounts, i, gain, i)
     prove every j in 0..spans.size {
       spans[j].length == (old spans)[j].length or j == i or regains_before(old spans, j, i, site)
     }

@@ -6,17 +6,19 @@ pub module
 
 must not panic
 
+import ./direction
 import ./give_back { give_back }
 import ./give_back_rules { freed, gives_back, scope_of }
 import ./regain { Site }
+import ./row { first_out_of_order, in_order }
 import ./rules
 import ./slot { Slot, no_arrangement_has_more_room, others_in_order }
-import ./span { first_out_of_order, in_order }
+import ./span
 
 pub type Time = span.Time
 pub type Span = span.Span
 pub type Plan = span.Plan
-pub type Direction = slot.Direction
+pub type Direction = direction.Direction
 
 pub type Change =
   // Adds a span with exactly its start and length, ahead of the one that's now at `index`.

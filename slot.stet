@@ -2,18 +2,13 @@
 
 part proofs/slot
 
+import ./direction { Direction }
 import ./mirror { is_mirror_of, mirror, mirror_image, mirrored }
+import ./row { in_order, time_taken }
 import ./rules
 import ./shorten { cut_from_second, exhausts, gives_before, is_cut_of, is_fair_split, reaches }
-import ./span { Span, Time, end_of_time, in_order }
-import ./stretch { Stretch, time_taken }
-
-// Which way neighbors may be pushed, or on which side they take part when time is given back.
-pub table Direction | allows_earlier: Bool | allows_later: Bool {
-  later             | false                | true
-  earlier           | true                 | false
-  both              | true                 | true
-}
+import ./span { Span, Time, end_of_time }
+import ./stretch { Stretch }
 
 // The span at `index` may be anywhere, but the others are in order. A stretch is only ever pushed
 // toward later times, so `earlier` holds its spans as they look in a mirror.

@@ -1,4 +1,4 @@
-// A span of time in an agenda, and what it takes for a list of them to be in order.
+// A span of time in an agenda.
 
 // A point in time or an amount of it, in whatever unit the caller counts in. Since none is
 // negative, the difference of any two fits in an Int.
@@ -45,23 +45,4 @@ pub spec fn Span.has_limits_of(self, other: Span) -> Bool {
     and @gap_after == other.gap_after
     and @is_pinned == other.is_pinned
     and @priority == other.priority
-}
-
-// Each span starts after the one before it has ended, and its gap has passed.
-pub spec fn in_order(spans: [Span]) -> Bool {
-  every i in 1..spans.size { spans[i - 1].gap_end() <= spans[i].start }
-}
-
-// Returns the index of the first span that starts too early for the one before it.
-pub fn first_out_of_order(spans: [Span]) -> Int? {
-  claim (result is none) == in_order(spans)
-  claim if result is some(at) {
-    0 < at < spans.size and spans[at].start < spans[at - 1].gap_end() and in_order(spans[..at])
-  }
-
-  for i in 1..spans.size {
-    if spans[i].start < spans[i - 1].gap_end() { return i }
-  }
-
-  none
 }

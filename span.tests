@@ -6,19 +6,6 @@ test "a span's gap follows its end" {
   expect talk.end() == 585 and talk.gap_end() == 590
 }
 
-test "spans that touch are in order, even if they take no time" {
-  marker = Span { start: 10, length: 0 }
-  spans = [Span { start: 0, length: 10 }, marker, marker, Span { start: 10, length: 5 }]
-  expect first_out_of_order(spans) is none
-  expect first_out_of_order([]) is none
-}
-
-test "a span is out of order if it comes before, overlaps or crowds the one before it" {
-  first = Span { start: 10, length: 10, gap_after: 5 }
-  expect first_out_of_order([first, Span { start: each(0, 10, 19, 24), length: 1 }]) == 1
-  expect first_out_of_order([first, Span { start: 25, length: 1 }]) is none
-}
-
 test "a span is rigid, unpinned and of priority 0, with no gap, unless it says otherwise" {
   expect Span { start: 1, length: 2 }.plan is none
   expect Span { start: 1, length: 2 }

@@ -1,7 +1,8 @@
 // The spans that a push can reach, and how they give way to it.
 
+import ./row { fits_before, frontier_at, lies_before, time_taken }
 import ./shorten { cut_as_far_as, cut_by_priority, is_cut_of, shorten }
-import ./span { Span, Time, in_order }
+import ./span { Span, Time }
 
 // Spans in the order that a push meets them, and the wall that they can't be pushed past.
 pub type Stretch {
@@ -12,13 +13,13 @@ pub type Stretch {
   // How far it can reach by shortening the spans as well.
   pub readonly limit: Time,
 }
-  claim in_order(@spans) and every span in @spans { span.gap_end() <= @wall }
+  claim lies_before(@spans, @wall)
   claim @free_limit == @wall - time_taken(@spans)
   claim @limit == @free_limit + @spans.sum(span => span.spare())
   claim (@spans.first()?.start else @wall) <= @free_limit <= @limit <= @wall
 
 pub fn Stretch.new(take spans: List<Span>, wall: Time) -> Stretch {
-  proved require in_order(spans) and every span in spans { span.gap_end() <= wall }
+  proved require lies_before(spans, wall)
 
   proof fits_before(spans, wall)
   var free_limit = wall, spare = 0
@@ -80,14 +81,6 @@ pub fn Stretch.pushed_to(self, edge: Time) -> List<Span> {
 // How much a push to `edge` has to take off the spans' lengths.
 pub spec fn Stretch.cut_for(self, edge: Int) -> Int { max(edge - @free_limit, 0) }
 
-// The time that spans and their gaps take when there's no free time between them.
-pub spec fn time_taken(spans: [Span]) -> Int { spans.sum(span => span.length + span.gap_after) }
-
-// The earliest that the span at `index` may start, if the first may start at `edge`.
-pub spec fn frontier_at(spans: [Span], index: Int, edge: Int) -> Int {
-  if 0 < index <= spans.size { spans[index - 1].gap_end() } else { edge }
-}
-
 // Each span moved only as far as it had to, kept its minimum, and stayed short of the wall.
 pub spec fn gave_way(before: [Span], after: [Span], edge: Int, wall: Int) -> Bool {
   after.size == before.size and every i, span in after {
@@ -102,11 +95,6 @@ pub spec fn gave_way(before: [Span], after: [Span], edge: Int, wall: Int) -> Boo
 pub spec fn is_packed(spans: [Span], edge: Int, wall: Int) -> Bool {
   frontier_at(spans, spans.size, edge) == wall
     and every i, span in spans { span.start == frontier_at(spans, i, edge) }
-}
-
-proof fn fits_before(spans: [Span], wall: Int) {
-  require in_order(spans), every span in spans { span.gap_end() <= wall }
-  claim every i in 0..spans.size { spans[i].start + time_taken(spans[i..]) <= wall }
 }
 
 proof fn cuts_take_less(before: [Span], after: [Span]) {

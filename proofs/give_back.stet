@@ -9,20 +9,9 @@ spec fn aim(span: Span) -> Int {
 
 spec fn lowest(span: Span) -> Int { min(aim(span), span.start) }
 
-spec fn next_start(spans: [Span], index: Int, wall: Int) -> Int {
-  spans.get(index + 1)?.start else wall
-}
-
 spec fn only_starts_differ(before: [Span], after: [Span]) -> Bool {
   after.size == before.size and every i, span in after {
     span.has_settings_of(before[i]) and span.length == before[i].length
-  }
-}
-
-// The spans are in order, between `edge` and `wall`.
-spec fn lies_between(spans: [Span], edge: Int, wall: Int) -> Bool {
-  every i, span in spans {
-    frontier_at(spans, i, edge) <= span.start and span.gap_end() <= next_start(spans, i, wall)
   }
 }
 
@@ -87,34 +76,12 @@ spec fn slid(before: [Span], after: [Span], wall: Int) -> Bool {
   }
 }
 
-spec fn could_end_by(spans: [Span], wall: Int) -> Bool {
-  every i, span in spans { span.start + time_taken(spans[i..]) <= wall }
-}
-
 spec fn only_grew(before: [Span], after: [Span]) -> Bool {
   after.size == before.size and every i, span in after {
     span.has_settings_of(before[i])
       and span.start == before[i].start
       and span.length >= before[i].length
   }
-}
-
-proof fn ends_by_the_wall(spans: [Span], edge: Int, wall: Int) {
-  require lies_between(spans, edge, wall)
-  claim could_end_by(spans, wall)
-  claim every span in spans { span.gap_end() <= wall }
-
-  prove every i in 0..spans.size { spans[i].start + time_taken(spans[i..]) <= wall } by {
-    rest_ends_by_the_wall(spans, edge, wall, i)
-  }
-}
-
-proof fn rest_ends_by_the_wall(spans: [Span], edge: Int, wall: Int, at: Int) {
-  require lies_between(spans, edge, wall), 0 <= at < spans.size
-  decreases spans.size - at
-  claim spans[at].start + time_taken(spans[at..]) <= wall and spans[at].gap_end() <= wall
-
-  if at + 1 < spans.size { rest_ends_by_the_wall(spans, edge, wall, at + 1) }
 }
 
 proof fn pushed_within_the_wall(before: [Span], after: [Span], wall: Int, at: Int) {
@@ -156,7 +123,7 @@ proof fn lawful_is_possible(
   require started_soonest(before, packed, edge), is_lawful_row(before, other, edge, wall, site)
   claim is_possible(other, packed, wall, site)
 
-  ends_by_the_wall(other, edge, wall)
+  fits_before(other, wall)
 }
 
 proof fn no_row_is_better(

@@ -30,7 +30,7 @@ spec fn accounts_for(amounts: [Time], spans: [Span], wall: Int) -> Bool {
 
 proof fn all_fit(amounts: [Time], spans: [Span], wall: Int) {
   require accounts_for(amounts, spans, wall)
-  claim every i, span in spans { span.start + time_taken(spans[i..]) <= wall }
+  claim could_end_by(spans, wall)
 }
 
 proof fn taken_after(before: [Time], after: [Time], index: Int, gain: Int, at: Int) {
@@ -38,11 +38,6 @@ proof fn taken_after(before: [Time], after: [Time], index: Int, gain: Int, at: I
   claim if at <= index { after[at..].sum() == before[at..].sum() - gain }
   claim after[at..].sum() <= before[at..].sum()
   claim if at > index and after[at - 1] > 0 { after[at..].sum() == before[at..].sum() }
-}
-
-proof fn ran_out(before: [Time], after: [Time], index: Int, gain: Int) {
-  require is_taken_from(before, after, index, gain), index < after.size
-  claim after[index..].sum() == before[index..].sum() - gain
 }
 
 proof fn still_accounts_for(
