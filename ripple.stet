@@ -1,5 +1,5 @@
 // Inserts, moves, lengthens or delays one span in an agenda, and pushes its neighbors aside. A push
-// uses up free time first, and then shortens flexible spans by priority. Shortening or cancelling a
+// uses up free time first, and then cuts flexible spans by priority. Shortening or cancelling a
 // span gives time back, toward the plans that the spans carry.
 
 pub module
@@ -35,7 +35,7 @@ pub type Change =
   // Removes the span at `index`, along with its gap, and gives time back. This always fits.
   | cancel(index: Int)
   // Starts the span at `index` later, as a move does. But once the free time has run out it can be
-  // shortened too, and gives before any neighbor of its own priority. Its planned length stays.
+  // cut too, and gives before any neighbor of its own priority. Its planned length stays.
   | delay(index: Int, by: Time)
 
 pub type Outcome =

@@ -30,7 +30,7 @@ test "an overrun is absorbed by the nearest free time" {
     == [(540, 605), (605, 645), (650, 690), (690, 720), (720, 780), (790, 820)]
 }
 
-test "an overrun that meets a pin shortens spans by priority, and stops there" {
+test "an overrun that meets a pin cuts spans by priority, and stops there" {
   expect revision(apply(morning, :lengthen(1, by: 25))).effects
     == [:untouched, :adjusted(0, 25), :adjusted(25, -5), :adjusted(20, -15), :untouched, :untouched]
 }
@@ -50,7 +50,7 @@ test "building a change panics if it lengthens by less than 0" {
   expect tasks.isolated(() => overrun(by)) fails tasks.StopReport { .. }
 }
 
-test "with no pin ahead, nothing is shortened" {
+test "with no pin ahead, nothing is cut" {
   expect times(apply(morning, :lengthen(4, by: 1000)))[4..] == [(720, 1780), (1780, 1810)]
 }
 
@@ -205,7 +205,7 @@ test "a span that may grow both ways takes the free time after it, and then befo
     == [(0, 20), (21, 50), (50, 70)]
 }
 
-test "a span that may grow both ways shortens by priority across both sides" {
+test "a span that may grow both ways cuts by priority across both sides" {
   change: Change = :lengthen(1, by: 23)
   expect times(apply(between(1, 2), change, :both))[..3] == [(0, 10), (10, 53), (53, 70)]
   expect times(apply(between(each(2, 1), 1), change, :both))[..3] == [(0, 17), (17, 60), (60, 70)]

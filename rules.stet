@@ -113,7 +113,7 @@ pub spec fn is_usable(spans: [Span], at: Int, index: Int) -> Bool {
   every i, span in spans { not (span.is_pinned and (index < i < at or at <= i < index)) }
 }
 
-// If a neighbor was shortened, no usable free time is left on its side.
+// If a neighbor was cut, no usable free time is left on its side.
 pub spec fn uses_free_time_first(before: [Span], after: [Span], index: Int) -> Bool {
   after.size == before.size and every i, span in after {
     if i != index and span.length < before[i].length {
@@ -126,7 +126,7 @@ pub spec fn uses_free_time_first(before: [Span], after: [Span], index: Int) -> B
   }
 }
 
-// If a neighbor was shortened, no usable free time is left on either side.
+// If a neighbor was cut, no usable free time is left on either side.
 pub spec fn uses_both_sides_first(before: [Span], after: [Span], index: Int) -> Bool {
   after.size == before.size and every i, span in after {
     if i != index and span.length < before[i].length {
@@ -165,8 +165,8 @@ pub spec fn stops_when_absorbed(before: [Span], after: [Span], index: Int) -> Bo
     }
 }
 
-// If a neighbor was shortened, each less important one that could have helped on that side is at
-// its minimum. Shortening a span frees the time just after it.
+// If a neighbor was cut, each less important one that could have helped on that side is at
+// its minimum. Cutting a span frees the time just after it.
 pub spec fn follows_priority(before: [Span], after: [Span], index: Int) -> Bool {
   after.size == before.size and every i, span in after {
     every j, other in after {
@@ -181,7 +181,7 @@ pub spec fn follows_priority(before: [Span], after: [Span], index: Int) -> Bool 
   }
 }
 
-// If a neighbor was shortened, each one of the same priority that's between it and the changed span
+// If a neighbor was cut, each one of the same priority that's between it and the changed span
 // is at its minimum.
 pub spec fn nearest_gives_first(before: [Span], after: [Span], index: Int) -> Bool {
   after.size == before.size and every i, span in after {
@@ -194,7 +194,7 @@ pub spec fn nearest_gives_first(before: [Span], after: [Span], index: Int) -> Bo
   }
 }
 
-// If a neighbor was shortened, each less important one that could have helped on the other side is
+// If a neighbor was cut, each less important one that could have helped on the other side is
 // at its minimum. Of two that are equally important, the one after the changed span gives first.
 pub spec fn follows_priority_across(before: [Span], after: [Span], index: Int) -> Bool {
   after.size == before.size and every i, span in after {
@@ -208,8 +208,8 @@ pub spec fn follows_priority_across(before: [Span], after: [Span], index: Int) -
   }
 }
 
-// A delayed span was shortened only if the free time that it could use is gone, and each less
-// important neighbor that could have helped is at its minimum. If any other neighbor was shortened,
+// A delayed span was cut only if the free time that it could use is gone, and each less
+// important neighbor that could have helped is at its minimum. If any other neighbor was cut,
 // the delayed span is at its own minimum.
 pub spec fn delayed_gives_in_turn(
   before: [Span],
@@ -288,8 +288,8 @@ spec fn grows_both_ways(span: Span, change: Change, direction: Direction) -> Boo
   change is :lengthen(_, _) and direction is :both and not span.is_pinned
 }
 
-// For each span that `after` shortens, `other` shortens one that's at least as important. A delayed
-// span counts as any other does, and no other push shortens its own span.
+// For each span that `after` cuts, `other` cuts one that's at least as important. A delayed
+// span counts as any other does, and no other push cuts its own span.
 pub spec fn is_no_kinder(other: [Span], before: [Span], after: [Span]) -> Bool {
   other.size == after.size == before.size and every i, span in after {
     if span.length < before[i].length {

@@ -2,11 +2,11 @@
 
 part proofs/slot
 
+import ./cuts { cut_from_second, exhausts, gives_before, is_cut_of, is_fair_split, reaches }
 import ./direction { Direction }
 import ./mirror { is_mirror_of, mirror, mirror_image, mirrored }
 import ./row { in_order, time_taken }
 import ./rules
-import ./shorten { cut_from_second, exhausts, gives_before, is_cut_of, is_fair_split, reaches }
 import ./span { Span, Time, end_of_time }
 import ./stretch { Stretch }
 
@@ -84,7 +84,7 @@ pub fn Slot.largest_delay(self) -> Time {
 }
 
 // The span at its old start, less the part of a delay that it makes up itself. Once the free time
-// is gone, it's shortened along with the spans after it, as the first in their line.
+// is gone, it's cut along with the spans after it, as the first in their line.
 pub fn Slot.cut_for_delay(self, by: Time) -> Span {
   proved require in_order(@spans) and by <= @largest_delay()
   claim is_cut_of(result, @span()) and result.gap_end() + by <= @latest()
@@ -184,7 +184,7 @@ fn Slot.push_later(self, edit spans: [Span]) {
   proved require spans.size == @spans.size and spans[@index].gap_end() <= @latest()
   proved require every i in @index + 1..spans.size { spans[i] == @spans[i] }
   claim every i in 0..=@index { spans[i] == (old spans)[i] }
-  claim @gave_way_later(spans) and @shortened_later(spans) and @cut_later(spans)
+  claim @gave_way_later(spans) and @used_free_time_later(spans) and @cut_by_priority_later(spans)
 
   pushed = @later.pushed_to(spans[@index].gap_end())
   for at, span in pushed { spans[@index + 1 + at] = span }
@@ -199,7 +199,9 @@ fn Slot.push_earlier(self, edit spans: [Span]) {
   proved require spans.size == @spans.size and spans[@index].start >= @earliest()
   proved require every i in 0..@index { spans[i] == @spans[i] }
   claim every i in @index..spans.size { spans[i] == (old spans)[i] }
-  claim @gave_way_earlier(spans) and @shortened_earlier(spans) and @cut_earlier(spans)
+  claim @gave_way_earlier(spans)
+    and @used_free_time_earlier(spans)
+    and @cut_by_priority_earlier(spans)
 
   pushed = @earlier.pushed_to(mirror(spans[@index].start))
   for at, image in pushed { spans[@index - 1 - at] = mirror_image(image) }

@@ -12,13 +12,13 @@ pub data Plan { start: Time, length: Time }
 pub data Span {
   start: Time,
   length: Time,
-  // How short it may be made. With none, a push never shortens it.
+  // How short it may be made. With none, a push never cuts it.
   min_length: Time? = none,
   // The time that has to stay empty between this span and the next.
   gap_after: Time = 0,
   // A pinned span keeps its start.
   is_pinned: Bool = false,
-  // Spans with a lower priority are shortened first.
+  // Spans with a lower priority are cut first.
   priority: Int = 0,
   // With none, the span counts as planned where it stands.
   plan: Plan? = none,

@@ -1,7 +1,7 @@
 // The spans that a push can reach, and how they give way to it.
 
+import ./cuts { cut_as_far_as, cut_by_priority, cut_lengths, is_cut_of }
 import ./row { fits_before, frontier_at, lies_before, time_taken }
-import ./shorten { cut_as_far_as, cut_by_priority, is_cut_of, shorten }
 import ./span { Span, Time }
 
 // Spans in the order that a push meets them, and the wall that they can't be pushed past.
@@ -10,7 +10,7 @@ pub type Stretch {
   pub readonly wall: Time,
   // How far a push can reach by using up the free time.
   pub readonly free_limit: Time,
-  // How far it can reach by shortening the spans as well.
+  // How far it can reach by cutting the spans as well.
   pub readonly limit: Time,
 }
   claim lies_before(@spans, @wall)
@@ -45,7 +45,7 @@ pub fn Stretch.pushed_to(self, edge: Time) -> List<Span> {
   claim if edge >= @free_limit { is_packed(result, edge, @wall) }
 
   var spans = copy @spans, frontier = edge
-  shorten(edit spans, max(edge - @free_limit, 0))
+  cut_lengths(edit spans, max(edge - @free_limit, 0))
   spec cut = spans
   spec is_full = edge >= @free_limit
   proof fits_before(@spans, @wall)

@@ -28,7 +28,7 @@ test "a push uses the nearest free time, and keeps the required gaps" {
   expect times_after_push(120) == [(120, 140), (140, 160), (165, 185)]
 }
 
-test "a push that meets the wall shortens spans by priority" {
+test "a push that meets the wall cuts spans by priority" {
   expect times_after_push(121) == [(121, 141), (141, 161), (166, 185)]
   expect times_after_push(135) == [(135, 145), (145, 165), (170, 185)]
 }

@@ -1,6 +1,6 @@
-// Shows that an agenda that follows the rules shortens no span needlessly. If it shortens one, then
+// Shows that an agenda that follows the rules cuts no span needlessly. If it cuts one, then
 // that side is packed, and its less important spans are at their minimums. So an arrangement that
-// shortened only those would leave less room for the changed span. The same argument shows that
+// cut only those would leave less room for the changed span. The same argument shows that
 // only one agenda follows the rules.
 
 part of rules
@@ -43,7 +43,7 @@ proof fn is_not_kinder(
   }
 }
 
-// No span with at least this priority is shortened.
+// No span with at least this priority is cut.
 spec fn spares(other: [Span], before: [Span], priority: Int) -> Bool {
   other.size == before.size and every j in 0..other.size {
     other[j].length >= before[j].length or before[j].priority < priority
@@ -67,8 +67,8 @@ proof fn cannot_be_spared(
   if cut == index {
     delayed_is_no_shorter(other, before, after, change, direction)
   } else if spares(other, before, after[cut].priority) {
-    // No pin hides the shortened span, so the time that it gave did go to the change.
-    shortened_is_in_reach(before, after, index, direction, cut)
+    // No pin hides the cut span, so the time that it gave did go to the change.
+    cut_is_in_reach(before, after, index, direction, cut)
     both_ways = grows_both_ways(before[index], change, direction)
     if both_ways or cut > index {
       ends_no_later(other, before, after, index, direction, cut, index + 1)
@@ -80,7 +80,7 @@ proof fn cannot_be_spared(
   }
 }
 
-// A delayed span that was shortened is packed against the wall after it. So it could only be longer
+// A delayed span that was cut is packed against the wall after it. So it could only be longer
 // at the cost of a neighbor that's at least as important.
 proof fn delayed_is_no_shorter(
   other: [Span],
@@ -106,7 +106,7 @@ proof fn delayed_is_no_shorter(
   }
 }
 
-proof fn shortened_is_in_reach(
+proof fn cut_is_in_reach(
   before: [Span],
   after: [Span],
   index: Int,
@@ -243,7 +243,7 @@ proof fn is_no_shorter(
   if cut == index {
     delayed_is_no_shorter(other, before, after, change, direction)
   } else if after[cut].length < other[cut].length {
-    shortened_is_in_reach(before, after, index, direction, cut)
+    cut_is_in_reach(before, after, index, direction, cut)
     both_ways = grows_both_ways(before[index], change, direction)
     prove every j in 0..after.size {
       if j != index

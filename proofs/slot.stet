@@ -49,8 +49,8 @@ spec fn Slot.gave_way_earlier(self, after: [Span]) -> Bool {
   }
 }
 
-// The spans after the slot were shortened only once their free time was gone, and by priority.
-spec fn Slot.shortened_later(self, after: [Span]) -> Bool {
+// The spans after the slot were cut only once their free time was gone.
+spec fn Slot.used_free_time_later(self, after: [Span]) -> Bool {
   edge = after[@index].gap_end()
   stop = @index + 1 + @later.spans.size
   (if edge <= @later.free_limit {
@@ -60,11 +60,10 @@ spec fn Slot.shortened_later(self, after: [Span]) -> Bool {
       after[stop - 1].gap_end() == @later.wall
         and every i in @index + 1..stop { after[i].start == after[i - 1].gap_end() }
     })
-    and cut_by_priority_in(@spans, after, @index, @index + 1, stop)
 }
 
 // The same, for the spans before the slot.
-spec fn Slot.shortened_earlier(self, after: [Span]) -> Bool {
+spec fn Slot.used_free_time_earlier(self, after: [Span]) -> Bool {
   edge = end_of_time - after[@index].start
   first = @index - @earlier.spans.size
   (if edge <= @earlier.free_limit {
@@ -74,23 +73,22 @@ spec fn Slot.shortened_earlier(self, after: [Span]) -> Bool {
       after[first].start == end_of_time - @earlier.wall
         and every i in first..@index { after[i].gap_end() == after[i + 1].start }
     })
-    and cut_by_priority_in(@spans, after, @index, first, @index)
 }
 
-// Which priorities gave after the slot follows from how much was cut there.
-spec fn Slot.cut_later(self, after: [Span]) -> Bool {
+// The spans after the slot gave by priority, and the size of the cut there says which of them did.
+spec fn Slot.cut_by_priority_later(self, after: [Span]) -> Bool {
   amount = @later.cut_for(after[@index].gap_end())
-  every i in @index + 1..@index + 1 + @later.spans.size {
-    gave_its_part(@spans[i], after[i], @later, amount)
-  }
+  stop = @index + 1 + @later.spans.size
+  cut_by_priority_in(@spans, after, @index, @index + 1, stop)
+    and every i in @index + 1..stop { gave_its_part(@spans[i], after[i], @later, amount) }
 }
 
 // The same, before the slot.
-spec fn Slot.cut_earlier(self, after: [Span]) -> Bool {
+spec fn Slot.cut_by_priority_earlier(self, after: [Span]) -> Bool {
   amount = @earlier.cut_for(end_of_time - after[@index].start)
-  every i in @index - @earlier.spans.size..@index {
-    gave_its_part(@spans[i], after[i], @earlier, amount)
-  }
+  first = @index - @earlier.spans.size
+  cut_by_priority_in(@spans, after, @index, first, @index)
+    and every i in first..@index { gave_its_part(@spans[i], after[i], @earlier, amount) }
 }
 
 spec fn gave_its_part(was: Span, now: Span, stretch: Stretch, amount: Int) -> Bool {
@@ -144,8 +142,8 @@ proof fn earlier_ones_are_untouched(slot: Slot, after: [Span]) {
 // A fair split between the two stretches puts the neighbors on both sides in one line.
 proof fn sides_take_turns(slot: Slot, after: [Span]) {
   require slot.gave_way_later(after), slot.gave_way_earlier(after)
-  require slot.cut_later(after), slot.cut_earlier(after)
-  require slot.shortened_later(after), slot.shortened_earlier(after)
+  require slot.cut_by_priority_later(after), slot.cut_by_priority_earlier(after)
+  require slot.used_free_time_later(after), slot.used_free_time_earlier(after)
   claim if slot.direction is :both and slot.is_fair(after[slot.index]) {
     rules.follows_priority_across(slot.spans, after, slot.index)
   }
@@ -177,8 +175,8 @@ spec fn take_turns(before: [Span], after: [Span], early: Int, late: Int) -> Bool
 
 proof fn pair_takes_turns(slot: Slot, after: [Span], early: Int, late: Int) {
   require slot.gave_way_later(after), slot.gave_way_earlier(after)
-  require slot.cut_later(after), slot.cut_earlier(after)
-  require slot.shortened_later(after), slot.shortened_earlier(after)
+  require slot.cut_by_priority_later(after), slot.cut_by_priority_earlier(after)
+  require slot.used_free_time_later(after), slot.used_free_time_earlier(after)
   require slot.is_fair(after[slot.index])
   require slot.index - slot.earlier.spans.size <= early < slot.index
   require slot.index < late <= slot.index + slot.later.spans.size
@@ -186,7 +184,9 @@ proof fn pair_takes_turns(slot: Slot, after: [Span], early: Int, late: Int) {
 }
 
 proof fn delayed_takes_its_turn(slot: Slot, after: [Span]) {
-  require slot.gave_way_later(after), slot.cut_later(after), slot.shortened_later(after)
+  require slot.gave_way_later(after),
+    slot.cut_by_priority_later(after),
+    slot.used_free_time_later(after)
   claim if slot.takes_its_turn(after[slot.index].length, after[slot.index].gap_end()) {
     rules.delayed_gives_in_turn(slot.spans, after, slot.index, slot.direction)
   }

@@ -1,4 +1,4 @@
-// Delays, which a span can make up by being shortened.
+// Delays, which a span can make up by being cut.
 
 import ripple { Change, Direction, Effect, Revision, Span, apply, with_plans }
 import sim

@@ -1,12 +1,12 @@
-// Decides which spans give up time when free time has run out.
+// Decides which spans a push cuts, and by how much, once the free time has run out.
 
-part proofs/shorten
+part proofs/cuts
 
 import ./span { Span, Time }
 
 // Takes `amount` off the spans' lengths in all. The lowest priority gives all that it can before
 // the next gives any, and among equals the first in the list goes first. No start changes.
-pub fn shorten(edit spans: [Span], amount: Time) {
+pub fn cut_lengths(edit spans: [Span], amount: Time) {
   proved require amount <= spans.sum(span => span.spare())
   claim spans.sum(span => span.length) == (old spans).sum(span => span.length) - amount
   claim every i, span in spans { is_cut_of(span, (old spans)[i]) }
@@ -42,7 +42,7 @@ pub fn shorten(edit spans: [Span], amount: Time) {
   }
 }
 
-// How much of `amount` comes from `second` when the two lists are shortened as one.
+// How much of `amount` comes from `second` when the two lists are cut as one.
 pub fn cut_from_second(first: [Span], second: [Span], amount: Time) -> Time {
   proved require amount <= first.sum(span => span.spare()) + second.sum(span => span.spare())
   claim result <= min(amount, second.sum(span => span.spare()))
@@ -50,7 +50,7 @@ pub fn cut_from_second(first: [Span], second: [Span], amount: Time) -> Time {
   claim is_fair_split(first, amount - result, second, result)
 
   var spans = first + second
-  shorten(edit spans, amount)
+  cut_lengths(edit spans, amount)
   spec cut = spans[first.size..]
   spec cut_first = spans[..first.size]
   prove every i, span in cut { is_cut_of(span, second[i]) }

@@ -1,7 +1,7 @@
-// The lemmas behind shorten.stet's claims. They tell from the size of a cut which priorities gave,
-// so that two lists that are shortened separately can be compared.
+// The lemmas behind cuts.stet's claims. They tell from the size of a cut which priorities gave,
+// so that two lists that are cut separately can be compared.
 
-part of shorten
+part of cuts
 
 spec fn are_cuts_of(after: [Span], before: [Span]) -> Bool {
   after.size == before.size and every i, span in after { is_cut_of(span, before[i]) }
