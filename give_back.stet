@@ -3,7 +3,7 @@
 part proofs/give_back
 
 import ./direction { Direction }
-import ./give_back_rules as rules
+import ./give_back_rules { Scope }
 import ./regain { Site, full_length, has_its_due, is_possible, regain, takes_from_one_ahead }
 import ./row {
   could_end_by, fits_before, frontier_at, in_order, lies_before, lies_between, next_start,
@@ -14,8 +14,8 @@ import ./span { Span, Time, end_of_time }
 // The spans that take part are all in one row, and no other is touched.
 pub fn give_back(edit spans: [Span], site: Site, direction: Direction) {
   proved require in_order(spans) and site.split <= spans.size
-  spec scope = rules.Scope { split: site.split, has_shortened: site.has_shortened, direction }
-  claim rules.gives_back(old spans, spans, scope)
+  spec scope = Scope { split: site.split, has_shortened: site.has_shortened, direction }
+  claim give_back_rules.gives_back(old spans, spans, scope)
 
   // On the earlier side the pin takes part, since it can regain its end. On the later side it's the
   // wall.

@@ -4,8 +4,8 @@
 // `before` is the agenda once the span has been shortened or cancelled, and `after` is the agenda
 // once time has been given back.
 
+import ./common_rules { has_no_overlap, index_of, lined_up }
 import ./ripple { Change, Direction, Plan, Span }
-import ./rules { has_no_overlap, index_of, lined_up }
 
 // The spans before `split` are on the earlier side of the change. A shortened span is the last of
 // them.
@@ -49,7 +49,7 @@ pub spec fn takes_part(spans: [Span], at: Int, scope: Scope) -> Bool {
 // The same spans are in the same order, with no overlap. Pins keep their starts, and none starts
 // before its floor. No span is shorter, and only a neighbor is longer, up to its plan. Those that
 // don't take part are untouched.
-pub spec fn is_lawful(before: [Span], after: [Span], scope: Scope) -> Bool {
+pub spec fn is_lawful_give_back(before: [Span], after: [Span], scope: Scope) -> Bool {
   after.size == before.size and has_no_overlap(after) and every i, span in after {
     is_neighbor = not (scope.has_shortened and i == scope.split - 1)
     span.has_settings_of(before[i])
@@ -111,9 +111,9 @@ pub spec fn starts_near_plans(before: [Span], after: [Span], scope: Scope) -> Bo
 
 // `after` follows every rule above.
 pub spec fn gives_back(before: [Span], after: [Span], scope: Scope) -> Bool {
-  is_lawful(before, after, scope)
+  is_lawful_give_back(before, after, scope)
     and starts_near_plans(before, after, scope)
     and every other: List<Span> {
-      if is_lawful(before, other, scope) { is_no_better(other, before, after, scope) }
+      if is_lawful_give_back(before, other, scope) { is_no_better(other, before, after, scope) }
     }
 }

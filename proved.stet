@@ -2,11 +2,12 @@
 
 part proofs/proved
 
+import ./common_rules
 import ./give_back_rules {
-  Scope, freed, gives_back, is_lawful, scope_of, soonest, starts_near_plans,
+  Scope, freed, gives_back, is_lawful_give_back, scope_of, soonest, starts_near_plans,
 }
+import ./push_rules
 import ./ripple { Change, Direction, Span, Time, apply }
-import ./rules
 
 // The change that's offered in place of one that's too large does fit.
 pub fn offer_fits(spans: [Span], change: Change, direction: Direction) -> Bool {
@@ -24,7 +25,7 @@ pub fn delay_fits_if_move_does(spans: [Span], index: Int, by: Time, direction: D
 
   outcome = apply(spans, :move(index, by), direction) catch _ { return true }
   :fits(moved) = outcome else return true
-  prove rules.makes(moved.spans, spans, :delay(index, by), direction)
+  prove push_rules.makes(moved.spans, spans, :delay(index, by), direction)
   delayed = apply(spans, :delay(index, by), direction) catch _ { return false }
   delayed is :fits(_)
 }
@@ -54,7 +55,7 @@ pub fn insert_is_undone(spans: [Span], index: Int, span: Span, direction: Direct
   :fits(changed) = outcome else return true
   undoing = apply(changed.spans, :cancel(index), direction) catch _ { return false }
   :fits(undone) = undoing else return false
-  spec was = rules.lined_up(spans, :insert(index, span))
+  spec was = common_rules.lined_up(spans, :insert(index, span))
   spec before = freed(changed.spans, :cancel(index))
   proof plan_is_lawful_once_cancelled(spans, was, changed.spans, before, index, direction)
   proof comes_back(spans, before, undone.spans, scope_of(:cancel(index), direction))
@@ -62,5 +63,5 @@ pub fn insert_is_undone(spans: [Span], index: Int, span: Span, direction: Direct
 }
 
 pub spec fn all_on_plan(spans: [Span]) -> Bool {
-  every span in spans { rules.is_on_plan(span) }
+  every span in spans { common_rules.is_on_plan(span) }
 }

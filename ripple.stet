@@ -6,12 +6,13 @@ pub module
 
 must not panic
 
+import ./common_rules
 import ./direction
 import ./give_back { give_back }
 import ./give_back_rules { freed, gives_back, scope_of }
+import ./push_rules
 import ./regain { Site }
 import ./row { first_out_of_order, in_order }
-import ./rules
 import ./slot { Slot, no_arrangement_has_more_room, others_in_order }
 import ./span
 
@@ -71,7 +72,7 @@ Invalid is Shown {
 pub fn with_plans(spans: [Span]) -> List<Span> {
   claim result.size == spans.size
   claim every i, span in result {
-    rules.is_on_plan(span) and span == Span { ..spans[i], plan: span.plan }
+    common_rules.is_on_plan(span) and span == Span { ..spans[i], plan: span.plan }
   }
 
   spans.map(span => Span { ..span, plan: Plan { start: span.start, length: span.length } })
@@ -80,32 +81,35 @@ pub fn with_plans(spans: [Span]) -> List<Span> {
 // Works out the agenda after a change, or else the largest change that would have fit.
 pub fn apply(spans: [Span], change: Change, direction: Direction = :later) -> Outcome
     fails Invalid {
-  spec was = rules.lined_up(spans, change)
-  spec at = rules.index_of(change)
-  spec is_push = rules.is_push(change)
+  spec was = common_rules.lined_up(spans, change)
+  spec at = common_rules.index_of(change)
+  spec is_push = common_rules.is_push(change)
 
   claim terminates
-  claim fails == not rules.is_valid_request(spans, change)
-  claim if fails :out_of_order(culprit) { rules.is_first_to_overlap(spans, culprit) }
-  claim if fails :bad_index(given) { given == at and rules.has_no_overlap(spans) }
-  claim if succeeds and result is :fits(now) { rules.tells(now.effects, was, now.spans, change) }
+  claim fails == not common_rules.is_valid_request(spans, change)
+  claim if fails :out_of_order(culprit) { common_rules.is_first_to_overlap(spans, culprit) }
+  claim if fails :bad_index(given) { given == at and common_rules.has_no_overlap(spans) }
+  claim if succeeds and result is :fits(now) {
+    common_rules.tells(now.effects, was, now.spans, change)
+  }
+
   claim if succeeds and is_push and result is :fits(now) {
-    rules.makes(now.spans, was, change, direction)
-      and rules.uses_free_time_first(was, now.spans, at)
-      and rules.follows_priority(was, now.spans, at)
-      and rules.nearest_gives_first(was, now.spans, at)
-      and rules.stops_when_absorbed(was, now.spans, at)
+    push_rules.makes(now.spans, was, change, direction)
+      and push_rules.uses_free_time_first(was, now.spans, at)
+      and push_rules.follows_priority(was, now.spans, at)
+      and push_rules.nearest_gives_first(was, now.spans, at)
+      and push_rules.stops_when_absorbed(was, now.spans, at)
   }
 
   claim if succeeds and result is :fits(now) and change is :lengthen(_, _) and direction is :both {
     was[at].is_pinned
-      or (rules.uses_later_time_first(was, now.spans, at)
-        and rules.uses_both_sides_first(was, now.spans, at)
-        and rules.follows_priority_across(was, now.spans, at))
+      or (push_rules.uses_later_time_first(was, now.spans, at)
+        and push_rules.uses_both_sides_first(was, now.spans, at)
+        and push_rules.follows_priority_across(was, now.spans, at))
   }
 
   claim if succeeds and result is :fits(now) and change is :delay(_, _) {
-    rules.delayed_gives_in_turn(was, now.spans, at, direction)
+    push_rules.delayed_gives_in_turn(was, now.spans, at, direction)
   }
 
   // A delay leaves the spans before it alone, and never has a span start or end earlier.
@@ -122,7 +126,7 @@ pub fn apply(spans: [Span], change: Change, direction: Direction = :later) -> Ou
   // Those rules leave nothing open, so no other answer could meet them.
   claim if succeeds and is_push and result is :fits(now) {
     every other: List<Span> {
-      rules.is_by_the_rules(was, other, change, direction) == (other == now.spans)
+      push_rules.is_by_the_rules(was, other, change, direction) == (other == now.spans)
     }
   }
 
@@ -130,19 +134,23 @@ pub fn apply(spans: [Span], change: Change, direction: Direction = :later) -> Ou
   // or at no cost. This doesn't depend on what the rules above count as usable.
   claim if succeeds and is_push and result is :fits(now) {
     every other: List<Span> {
-      if rules.makes(other, was, change, direction) { rules.is_no_kinder(other, was, now.spans) }
+      if push_rules.makes(other, was, change, direction) {
+        push_rules.is_no_kinder(other, was, now.spans)
+      }
     }
   }
 
   // A push is refused only if no arrangement of the spans could make it.
   claim if succeeds and is_push and result is :no_room(_) {
-    every other: List<Span> { not rules.makes(other, was, change, direction) }
+    every other: List<Span> { not push_rules.makes(other, was, change, direction) }
   }
 
   // An offer is a smaller change, but never a span that lasts no time.
   claim if succeeds and result is :no_room(offer) {
     if offer is some(smaller) {
-      rules.is_part_of(smaller, change) and smaller != change and not rules.is_empty_insert(smaller)
+      common_rules.is_part_of(smaller, change)
+        and smaller != change
+        and not common_rules.is_empty_insert(smaller)
     } else {
       change is :insert(_, _)
     }
@@ -152,10 +160,10 @@ pub fn apply(spans: [Span], change: Change, direction: Direction = :later) -> Ou
   claim if succeeds and is_push and result is :no_room(offer) {
     every part: Change {
       every other: List<Span> {
-        if rules.is_part_of(part, change)
-            and not rules.is_empty_insert(part)
-            and rules.makes(other, was, part, direction) {
-          offer is some(smaller) and rules.is_part_of(part, smaller)
+        if common_rules.is_part_of(part, change)
+            and not common_rules.is_empty_insert(part)
+            and push_rules.makes(other, was, part, direction) {
+          offer is some(smaller) and common_rules.is_part_of(part, smaller)
         }
       }
     }
@@ -165,7 +173,7 @@ pub fn apply(spans: [Span], change: Change, direction: Direction = :later) -> Ou
   // covers every length at that start, even beyond the one that was asked for.
   claim if succeeds and result is :no_room(offer) and change is :insert(_, asked) {
     every other: List<Span> {
-      if rules.is_lawful(was, other, at, direction) and other[at].start == asked.start {
+      if push_rules.is_lawful_push(was, other, at, direction) and other[at].start == asked.start {
         other[at].length <= if offer is some(:insert(_, offered)) { offered.length } else { 0 }
       }
     }
@@ -210,7 +218,8 @@ fn with_inserted(spans: [Span], index: Size, span: Span) -> List<Span> {
 
 // Any inserted span is already in its place in `before`.
 inline fn push(before: [Span], change: Change, direction: Direction) -> Outcome {
-  proved require rules.is_push(change) and others_in_order(before, rules.index_of(change))
+  proved require common_rules.is_push(change)
+    and others_in_order(before, common_rules.index_of(change))
   proved require change is :insert(_, _) or in_order(before)
 
   index = change.index()
@@ -220,8 +229,8 @@ inline fn push(before: [Span], change: Change, direction: Direction) -> Outcome 
   if largest != change { return :no_room(largest) }
 
   after = slot.filled_with(changed_span(slot, change))
-  proof rules.only_one_answer(before, after, change, direction)
-  proof rules.no_arrangement_is_kinder(before, after, change, direction)
+  proof push_rules.only_one_answer(before, after, change, direction)
+  proof push_rules.no_arrangement_is_kinder(before, after, change, direction)
   var effects = List.filled_by(after.size, i => effect(before[i], after[i]))
   if change is :insert(_, _) { effects[index] = :inserted }
   :fits(Revision { spans: after, effects })

@@ -5,8 +5,8 @@ part proofs/slot
 import ./cuts { cut_from_second, exhausts, gives_before, is_cut_of, is_fair_split, reaches }
 import ./direction { Direction }
 import ./mirror { is_mirror_of, mirror, mirror_image, mirrored }
+import ./push_rules
 import ./row { in_order, time_taken }
-import ./rules
 import ./span { Span, Time, end_of_time }
 import ./stretch { Stretch }
 
@@ -151,22 +151,22 @@ pub fn Slot.largest_insert(self) -> Span? {
 // Returns the agenda with `span` in this slot, and its neighbors pushed out of the way.
 pub fn Slot.filled_with(self, span: Span) -> List<Span> {
   proved require @has_room_for(span)
-  claim rules.is_lawful(@spans, result, @index, @direction) and result[@index] == span
-  claim rules.uses_free_time_first(@spans, result, @index)
-  claim rules.follows_priority(@spans, result, @index)
-  claim rules.nearest_gives_first(@spans, result, @index)
-  claim rules.stops_when_absorbed(@spans, result, @index)
+  claim push_rules.is_lawful_push(@spans, result, @index, @direction) and result[@index] == span
+  claim push_rules.uses_free_time_first(@spans, result, @index)
+  claim push_rules.follows_priority(@spans, result, @index)
+  claim push_rules.nearest_gives_first(@spans, result, @index)
+  claim push_rules.stops_when_absorbed(@spans, result, @index)
   claim if @direction is :both and @is_balanced(span) {
-    rules.uses_later_time_first(@spans, result, @index)
-      and rules.uses_both_sides_first(@spans, result, @index)
+    push_rules.uses_later_time_first(@spans, result, @index)
+      and push_rules.uses_both_sides_first(@spans, result, @index)
   }
 
   claim if @direction is :both and @is_fair(span) {
-    rules.follows_priority_across(@spans, result, @index)
+    push_rules.follows_priority_across(@spans, result, @index)
   }
 
   claim if @takes_its_turn(span.length, span.gap_end()) {
-    rules.delayed_gives_in_turn(@spans, result, @index, @direction)
+    push_rules.delayed_gives_in_turn(@spans, result, @index, @direction)
   }
 
   var spans = copy @spans

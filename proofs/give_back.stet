@@ -4,7 +4,7 @@
 part of give_back
 
 spec fn aim(span: Span) -> Int {
-  if span.is_pinned { span.start } else { rules.planned_start(span) }
+  if span.is_pinned { span.start } else { give_back_rules.planned_start(span) }
 }
 
 spec fn lowest(span: Span) -> Int { min(aim(span), span.start) }
@@ -154,16 +154,18 @@ proof fn no_row_is_better(
 }
 
 // The spans in `from..to` are just those that take part, and only the first may be a pin.
-spec fn is_the_row(spans: [Span], from: Int, to: Int, scope: rules.Scope) -> Bool {
+spec fn is_the_row(spans: [Span], from: Int, to: Int, scope: Scope) -> Bool {
   0 <= from <= scope.split <= to <= spans.size
-    and (every i in 0..spans.size { rules.takes_part(spans, i, scope) == (from <= i < to) })
+    and (every i in 0..spans.size {
+      give_back_rules.takes_part(spans, i, scope) == (from <= i < to)
+    })
     and every i in from + 1..to { not spans[i].is_pinned }
 }
 
 // Where the row lies in the agenda.
 spec data Bounds { from: Int, to: Int, edge: Int, wall: Int, site: Site }
 
-spec fn are_bounds_of(bounds: Bounds, spans: [Span], scope: rules.Scope) -> Bool {
+spec fn are_bounds_of(bounds: Bounds, spans: [Span], scope: Scope) -> Bool {
   in_order(spans)
     and is_the_row(spans, bounds.from, bounds.to, scope)
     and bounds.edge == frontier_at(spans, bounds.from, 0)
@@ -191,13 +193,13 @@ proof fn agenda_is_lawful(
   was: [Span],
   now: [Span],
   bounds: Bounds,
-  scope: rules.Scope,
+  scope: Scope,
 ) {
   require are_bounds_of(bounds, before, scope), is_same_outside(before, after, bounds)
   require is_row_of(was, before, bounds), is_row_of(now, after, bounds)
   require is_lawful_row(was, now, bounds.edge, bounds.wall, bounds.site)
   require row_starts_near_plans(was, now, bounds.edge, bounds.wall)
-  claim rules.is_lawful(before, after, scope)
+  claim give_back_rules.is_lawful_give_back(before, after, scope)
 
   prove in_order(after)
 }
@@ -208,15 +210,16 @@ proof fn agenda_starts_near_plans(
   was: [Span],
   now: [Span],
   bounds: Bounds,
-  scope: rules.Scope,
+  scope: Scope,
 ) {
   require are_bounds_of(bounds, before, scope), is_same_outside(before, after, bounds)
   require is_row_of(was, before, bounds), is_row_of(now, after, bounds)
   require row_starts_near_plans(was, now, bounds.edge, bounds.wall)
-  claim rules.starts_near_plans(before, after, scope)
+  claim give_back_rules.starts_near_plans(before, after, scope)
 
   prove every i in bounds.from..bounds.to {
-    rules.soonest(before, after, i, scope) == soonest_in_row(was, now, bounds.edge, i - bounds.from)
+    give_back_rules.soonest(before, after, i, scope)
+      == soonest_in_row(was, now, bounds.edge, i - bounds.from)
   }
 }
 
@@ -226,9 +229,10 @@ proof fn row_is_lawful(
   was: [Span],
   row: [Span],
   bounds: Bounds,
-  scope: rules.Scope,
+  scope: Scope,
 ) {
-  require are_bounds_of(bounds, before, scope), rules.is_lawful(before, other, scope)
+  require are_bounds_of(bounds, before, scope),
+    give_back_rules.is_lawful_give_back(before, other, scope)
   require is_row_of(was, before, bounds), is_row_of(row, other, bounds)
   claim is_lawful_row(was, row, bounds.edge, bounds.wall, bounds.site)
   claim is_same_outside(before, other, bounds)
@@ -240,17 +244,19 @@ proof fn agenda_follows_the_rules(
   was: [Span],
   now: [Span],
   bounds: Bounds,
-  scope: rules.Scope,
+  scope: Scope,
 ) {
   require are_bounds_of(bounds, before, scope), is_same_outside(before, after, bounds)
   require is_row_of(was, before, bounds), is_row_of(now, after, bounds)
   require is_restored(was, now, bounds.edge, bounds.wall, bounds.site)
-  claim rules.gives_back(before, after, scope)
+  claim give_back_rules.gives_back(before, after, scope)
 
   agenda_is_lawful(before, after, was, now, bounds, scope)
   agenda_starts_near_plans(before, after, was, now, bounds, scope)
   prove every other: List<Span> {
-    if rules.is_lawful(before, other, scope) { rules.is_no_better(other, before, after, scope) }
+    if give_back_rules.is_lawful_give_back(before, other, scope) {
+      give_back_rules.is_no_better(other, before, after, scope)
+    }
   } by {
     row = other[bounds.from..bounds.to]
     row_is_lawful(before, other, was, row, bounds, scope)

@@ -5,7 +5,9 @@
 part of proved
 
 proof fn comes_back(printed: [Span], before: [Span], after: [Span], scope: Scope) {
-  require all_on_plan(printed), is_lawful(before, printed, scope), gives_back(before, after, scope)
+  require all_on_plan(printed),
+    is_lawful_give_back(before, printed, scope),
+    gives_back(before, after, scope)
   require printed.size <= 1 << 48
   claim after == printed
 
@@ -16,7 +18,9 @@ proof fn comes_back(printed: [Span], before: [Span], after: [Span], scope: Scope
 }
 
 proof fn starts_on_plan(printed: [Span], before: [Span], after: [Span], scope: Scope, at: Int) {
-  require all_on_plan(printed), is_lawful(before, printed, scope), is_lawful(before, after, scope)
+  require all_on_plan(printed),
+    is_lawful_give_back(before, printed, scope),
+    is_lawful_give_back(before, after, scope)
   require starts_near_plans(before, after, scope), 0 <= at < after.size
   require every i, span in after { span.length == printed[i].length }
   decreases after.size - at
@@ -27,7 +31,9 @@ proof fn starts_on_plan(printed: [Span], before: [Span], after: [Span], scope: S
 }
 
 proof fn soonest_is_no_later(other: [Span], before: [Span], after: [Span], scope: Scope, at: Int) {
-  require is_lawful(before, other, scope), is_lawful(before, after, scope), 0 <= at < after.size
+  require is_lawful_give_back(before, other, scope),
+    is_lawful_give_back(before, after, scope),
+    0 <= at < after.size
   require every i, span in after { span.length == other[i].length }
   claim soonest(before, after, at, scope) <= other[at].start
 
@@ -42,13 +48,13 @@ proof fn plan_is_lawful_once_shortened(
   by: Time,
   direction: Direction,
 ) {
-  require all_on_plan(printed), rules.has_no_overlap(printed)
-  require rules.makes(pushed, printed, :lengthen(index, by), direction)
-  require rules.stops_when_absorbed(printed, pushed, index),
+  require all_on_plan(printed), common_rules.has_no_overlap(printed)
+  require push_rules.makes(pushed, printed, :lengthen(index, by), direction)
+  require push_rules.stops_when_absorbed(printed, pushed, index),
     before == freed(pushed, :shorten(index, by))
 
   spec scope = scope_of(:shorten(index, by), direction)
-  claim is_lawful(before, printed, scope)
+  claim is_lawful_give_back(before, printed, scope)
 
   prove before.size == printed.size and every i, span in before { i == index or span == pushed[i] }
   prove before[index] == Span { ..printed[index], start: pushed[index].start }
@@ -69,13 +75,13 @@ proof fn plan_is_lawful_once_cancelled(
   index: Int,
   direction: Direction,
 ) {
-  require all_on_plan(printed), rules.has_no_overlap(printed)
-  require rules.is_lawful(was, pushed, index, direction),
-    rules.stops_when_absorbed(was, pushed, index)
+  require all_on_plan(printed), common_rules.has_no_overlap(printed)
+  require push_rules.is_lawful_push(was, pushed, index, direction),
+    push_rules.stops_when_absorbed(was, pushed, index)
   require is_without(printed, was, index), is_without(before, pushed, index)
 
   spec scope = scope_of(:cancel(index), direction)
-  claim is_lawful(before, printed, scope)
+  claim is_lawful_give_back(before, printed, scope)
 }
 
 spec fn is_without(rest: [Span], all: [Span], index: Int) -> Bool {

@@ -145,7 +145,7 @@ proof fn sides_take_turns(slot: Slot, after: [Span]) {
   require slot.cut_by_priority_later(after), slot.cut_by_priority_earlier(after)
   require slot.used_free_time_later(after), slot.used_free_time_earlier(after)
   claim if slot.direction is :both and slot.is_fair(after[slot.index]) {
-    rules.follows_priority_across(slot.spans, after, slot.index)
+    push_rules.follows_priority_across(slot.spans, after, slot.index)
   }
 
   if slot.direction is :both and slot.is_fair(after[slot.index]) {
@@ -157,8 +157,8 @@ proof fn sides_take_turns(slot: Slot, after: [Span]) {
       pair_takes_turns(slot, after, i, j)
     }
 
-    prove every j in 0..first { not rules.is_usable(slot.spans, j + 1, slot.index) }
-    prove every j in stop..after.size { not rules.is_usable(slot.spans, j + 1, slot.index) }
+    prove every j in 0..first { not push_rules.is_usable(slot.spans, j + 1, slot.index) }
+    prove every j in stop..after.size { not push_rules.is_usable(slot.spans, j + 1, slot.index) }
   }
 }
 
@@ -188,7 +188,7 @@ proof fn delayed_takes_its_turn(slot: Slot, after: [Span]) {
     slot.cut_by_priority_later(after),
     slot.used_free_time_later(after)
   claim if slot.takes_its_turn(after[slot.index].length, after[slot.index].gap_end()) {
-    rules.delayed_gives_in_turn(slot.spans, after, slot.index, slot.direction)
+    push_rules.delayed_gives_in_turn(slot.spans, after, slot.index, slot.direction)
   }
 
   stop = slot.index + 1 + slot.later.spans.size
@@ -198,7 +198,7 @@ proof fn delayed_takes_its_turn(slot: Slot, after: [Span]) {
 // However the neighbors are arranged within the rules, the slot's span stays inside its limits.
 pub proof fn no_arrangement_has_more_room(slot: Slot) {
   claim every other: List<Span> {
-    if rules.is_lawful(slot.spans, other, slot.index, slot.direction) {
+    if push_rules.is_lawful_push(slot.spans, other, slot.index, slot.direction) {
       slot.has_room_for(other[slot.index])
     }
   } by {
@@ -211,7 +211,7 @@ pub proof fn no_arrangement_has_more_room(slot: Slot) {
 spec fn least_time(spans: [Span]) -> Int { time_taken(spans) - spans.sum(span => span.spare()) }
 
 proof fn later_spans_need_room(slot: Slot, other: [Span], count: Int) {
-  require rules.is_lawful(slot.spans, other, slot.index, slot.direction)
+  require push_rules.is_lawful_push(slot.spans, other, slot.index, slot.direction)
   require 0 <= count <= slot.later.spans.size
   claim other[slot.index].gap_end() + least_time(slot.later.spans[..count])
     <= other[slot.index + count].gap_end()
@@ -220,7 +220,7 @@ proof fn later_spans_need_room(slot: Slot, other: [Span], count: Int) {
 }
 
 proof fn earlier_spans_need_room(slot: Slot, other: [Span], count: Int) {
-  require rules.is_lawful(slot.spans, other, slot.index, slot.direction)
+  require push_rules.is_lawful_push(slot.spans, other, slot.index, slot.direction)
   require 0 <= count <= slot.earlier.spans.size
   claim other[slot.index - count].start + least_time(slot.earlier.spans[..count])
     <= other[slot.index].start

@@ -3,7 +3,7 @@
 // cut only those would leave less room for the changed span. The same argument shows that
 // only one agenda follows the rules.
 
-part of rules
+part of push_rules
 
 pub proof fn no_arrangement_is_kinder(
   before: [Span],
@@ -113,7 +113,7 @@ proof fn cut_is_in_reach(
   direction: Direction,
   cut: Int,
 ) {
-  require is_lawful(before, after, index, direction), stops_when_absorbed(before, after, index)
+  require is_lawful_push(before, after, index, direction), stops_when_absorbed(before, after, index)
   require in_order_up_to(before, index)
   require 0 <= cut < after.size, cut != index, after[cut].length < before[cut].length
   claim is_usable(before, cut + 1, index)
@@ -154,7 +154,8 @@ proof fn ends_no_later(
   cut: Int,
   at: Int,
 ) {
-  require is_lawful(before, after, index, direction), is_lawful(before, other, index, direction)
+  require is_lawful_push(before, after, index, direction),
+    is_lawful_push(before, other, index, direction)
   require 0 <= index < at <= after.size, is_usable(before, at, index)
   require is_tighter(after, other, before, index, index + 1, after.size + 1)
   require cut == index or is_cut_further(after, other, before, index, cut)
@@ -176,7 +177,8 @@ proof fn starts_no_earlier(
   cut: Int,
   at: Int,
 ) {
-  require is_lawful(before, after, index, direction), is_lawful(before, other, index, direction)
+  require is_lawful_push(before, after, index, direction),
+    is_lawful_push(before, other, index, direction)
   require 0 <= at <= index < after.size, is_usable(before, at, index)
   require is_tighter(after, other, before, index, 0, index + 1)
   require cut == index or is_cut_further(after, other, before, index, cut)
