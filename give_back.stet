@@ -76,6 +76,9 @@ fn goal(span: Span) -> Time {
   if span.plan is some(plan) and not span.is_pinned { plan.start } else { span.start }
 }
 
+// The earliest that the span may start.
+fn floor(span: Span) -> Time { min(goal(span), span.start) }
+
 // Starts each span at its floor, or as soon after as the one before it allows.
 fn start_soonest(edit spans: [Span], edge: Time) {
   proved require every i, span in spans { frontier_at(spans, i, edge) <= span.start }
@@ -85,11 +88,11 @@ fn start_soonest(edit spans: [Span], edge: Time) {
   for at, edit span in spans {
     invariant frontier == frontier_at(spans, at, edge) <= frontier_at(old spans, at, edge)
     invariant every i in 0..at {
-      spans[i].start == max(lowest((old spans)[i]), frontier_at(spans, i, edge))
+      spans[i].start == max(floor_in_row((old spans)[i]), frontier_at(spans, i, edge))
         and spans[i].start <= (old spans)[i].start
     }
 
-    span.start = max(min(goal(span), span.start), frontier)
+    span.start = max(floor(span), frontier)
     frontier = span.gap_end()
   }
 }
@@ -128,7 +131,7 @@ fn slide_toward_plans(edit spans: [Span], wall: Time) {
     invariant next <= wall and every i in at..spans.size { spans[i].gap_end() <= wall }
     invariant every i in at..spans.size {
       latest = next_start(spans, i, wall) - spans[i].length - spans[i].gap_after
-      spans[i].start == max((old spans)[i].start, min(aim((old spans)[i]), latest))
+      spans[i].start == max((old spans)[i].start, min(goal_in_row((old spans)[i]), latest))
         and spans[i].start <= latest
     }
 

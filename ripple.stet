@@ -24,8 +24,8 @@ pub type Direction = direction.Direction
 pub type Change =
   // Adds a span with exactly its start and length, ahead of the one that's now at `index`.
   | insert(index: Int, span: Span)
-  // Moves the span at `index` later, or earlier if `by` is negative. It keeps its length, and
-  // if it has a plan, its new start becomes its planned start.
+  // Moves the span at `index` later, or earlier if `by` is negative. It keeps its length. If it has
+  // a plan, its new start becomes its planned start, but a move by 0 leaves the plan alone.
   | move(index: Int, by: Int)
   // Makes the span at `index` longer, at whichever end the direction allows.
   | lengthen(index: Int, by: Time)

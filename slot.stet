@@ -14,8 +14,8 @@ import ./stretch { Stretch }
 // toward later times, so `earlier` holds its spans as they look in a mirror.
 pub type Slot { spans: [Span], index: Size, direction: Direction, earlier: Stretch, later: Stretch }
   claim others_in_order(@spans, @index)
-  claim reaches_earlier(@earlier, @spans, @index, @direction.allows_earlier)
-  claim reaches_later(@later, @spans, @index, @direction.allows_later)
+  claim is_earlier_stretch(@earlier, @spans, @index, @direction.allows_earlier)
+  claim is_later_stretch(@later, @spans, @index, @direction.allows_later)
 
 pub fn Slot.new(spans: [Span], index: Size, direction: Direction) -> Slot {
   proved require others_in_order(spans, index)
@@ -32,7 +32,7 @@ pub fn Slot.new(spans: [Span], index: Size, direction: Direction) -> Slot {
 // A pin is the wall, since it can't start any later.
 fn later_stretch(spans: [Span], index: Size, may_push: Bool) -> Stretch {
   proved require others_in_order(spans, index)
-  claim reaches_later(result, spans, index, may_push)
+  claim is_later_stretch(result, spans, index, may_push)
 
   rest = spans[index + 1..]
   reach = if may_push { rest.find_where(span => span.is_pinned) else rest.size } else { 0 }
@@ -42,7 +42,7 @@ fn later_stretch(spans: [Span], index: Size, may_push: Bool) -> Stretch {
 // Here a pin's start is the wall. The pin itself is in the stretch, since its end may be trimmed.
 fn earlier_stretch(spans: [Span], index: Size, may_push: Bool) -> Stretch {
   proved require others_in_order(spans, index)
-  claim reaches_earlier(result, spans, index, may_push)
+  claim is_earlier_stretch(result, spans, index, may_push)
 
   rest = spans[..index]
   proof all_in_order(rest)
@@ -89,7 +89,7 @@ pub fn Slot.cut_for_delay(self, by: Time) -> Span {
   proved require in_order(@spans) and by <= @largest_delay()
   claim is_cut_of(result, @span()) and result.gap_end() + by <= @latest()
   claim @span().length - result.length <= by
-  claim @takes_its_turn(result.length, result.gap_end() + by)
+  claim @delay_cuts_by_priority(result.length, result.gap_end() + by)
 
   span = @span()
   free_after = @later.free_limit - span.gap_end()
@@ -115,7 +115,7 @@ pub fn Slot.largest_growth(self) -> Time {
 pub fn Slot.grown(self, by: Time) -> Span {
   proved require in_order(@spans) and by <= @largest_growth()
   claim if @direction is :both and not @span().is_pinned {
-    @is_balanced(result) and @is_fair(result)
+    @lengthening_uses_free_time(result) and @lengthening_cuts_by_priority(result)
   }
 
   span = @span()
@@ -156,16 +156,16 @@ pub fn Slot.filled_with(self, span: Span) -> List<Span> {
   claim push_rules.follows_priority(@spans, result, @index)
   claim push_rules.nearest_gives_first(@spans, result, @index)
   claim push_rules.stops_when_absorbed(@spans, result, @index)
-  claim if @direction is :both and @is_balanced(span) {
+  claim if @direction is :both and @lengthening_uses_free_time(span) {
     push_rules.uses_later_time_first(@spans, result, @index)
       and push_rules.uses_both_sides_first(@spans, result, @index)
   }
 
-  claim if @direction is :both and @is_fair(span) {
+  claim if @direction is :both and @lengthening_cuts_by_priority(span) {
     push_rules.follows_priority_across(@spans, result, @index)
   }
 
-  claim if @takes_its_turn(span.length, span.gap_end()) {
+  claim if @delay_cuts_by_priority(span.length, span.gap_end()) {
     push_rules.delayed_gives_in_turn(@spans, result, @index, @direction)
   }
 
@@ -220,26 +220,26 @@ pub spec fn Slot.has_room_for(self, span: Span) -> Bool {
     and span.gap_end() <= @latest()
 }
 
-// The span takes all of the free time after it before it starts any earlier, and all of the free
-// time on both sides before it takes more than that on either.
-pub spec fn Slot.is_balanced(self, span: Span) -> Bool {
+// The lengthened span takes all of the free time after it before it starts any earlier, and all of
+// the free time on both sides before it takes more than that on either.
+pub spec fn Slot.lengthening_uses_free_time(self, span: Span) -> Bool {
   over_before = end_of_time - span.start - @earlier.free_limit
   over_after = span.gap_end() - @later.free_limit
   (span.start >= @span().start or over_after >= 0)
     and ((over_before <= 0 and over_after <= 0) or (over_before >= 0 and over_after >= 0))
 }
 
-// What the span takes beyond the free time is split between the two sides by priority.
-pub spec fn Slot.is_fair(self, span: Span) -> Bool {
+// What the lengthened span takes beyond the free time is split between the two sides by priority.
+pub spec fn Slot.lengthening_cuts_by_priority(self, span: Span) -> Bool {
   from_later = @later.cut_for(span.gap_end())
   from_earlier = @earlier.cut_for(end_of_time - span.start)
   (from_later == 0 and from_earlier == 0)
     or is_fair_split(@later.spans, from_later, @earlier.spans, from_earlier)
 }
 
-// With this length, and its gap ending at `edge`, the span has given only after the free time and
-// the less important spans after it, and before the rest of them.
-pub spec fn Slot.takes_its_turn(self, length: Int, edge: Int) -> Bool {
+// With this length, and its gap ending at `edge`, the delayed span has given only after the free
+// time and the less important spans after it, and before the rest of them.
+pub spec fn Slot.delay_cuts_by_priority(self, length: Int, edge: Int) -> Bool {
   span = @span()
   has_given = length < span.length
   has_more = length != span.length - span.spare()

@@ -18,7 +18,7 @@ pub data Span {
   gap_after: Time = 0,
   // A pinned span keeps its start.
   is_pinned: Bool = false,
-  // Spans with a lower priority are cut first.
+  // Spans with a lower priority are cut first by a push, and regain their time last.
   priority: Int = 0,
   // With none, the span counts as planned where it stands.
   plan: Plan? = none,

@@ -3,11 +3,13 @@
 
 part of give_back
 
-spec fn aim(span: Span) -> Int {
+// The rules leave a pin out of the sliding. A row gets the same result by taking its start as both
+// its goal and its floor. These two judge the code's `goal` and `floor`, so they don't call them.
+spec fn goal_in_row(span: Span) -> Int {
   if span.is_pinned { span.start } else { give_back_rules.planned_start(span) }
 }
 
-spec fn lowest(span: Span) -> Int { min(aim(span), span.start) }
+spec fn floor_in_row(span: Span) -> Int { min(goal_in_row(span), span.start) }
 
 spec fn only_starts_differ(before: [Span], after: [Span]) -> Bool {
   after.size == before.size and every i, span in after {
@@ -18,7 +20,7 @@ spec fn only_starts_differ(before: [Span], after: [Span]) -> Bool {
 spec fn is_lawful_row(before: [Span], after: [Span], edge: Int, wall: Int, site: Site) -> Bool {
   after.size == before.size and lies_between(after, edge, wall) and every i, span in after {
     span.has_settings_of(before[i])
-      and span.start >= lowest(before[i])
+      and span.start >= floor_in_row(before[i])
       and before[i].length <= span.length <= full_length(before[i], i, site)
   }
 }
@@ -32,10 +34,10 @@ spec fn is_no_better_row(other: [Span], before: [Span], after: [Span], site: Sit
 spec fn soonest_in_row(before: [Span], after: [Span], edge: Int, at: Int) -> Int {
   require 0 <= at < before.size == after.size
 
-  if at == 0 { return max(lowest(before[0]), edge) }
+  if at == 0 { return max(floor_in_row(before[0]), edge) }
   previous = after[at - 1]
   max(
-    lowest(before[at]),
+    floor_in_row(before[at]),
     soonest_in_row(before, after, edge, at - 1) + previous.length + previous.gap_after,
   )
 }
@@ -43,7 +45,7 @@ spec fn soonest_in_row(before: [Span], after: [Span], edge: Int, at: Int) -> Int
 spec fn row_starts_near_plans(before: [Span], after: [Span], edge: Int, wall: Int) -> Bool {
   after.size == before.size and every i, span in after {
     latest = next_start(after, i, wall) - span.length - span.gap_after
-    span.start == max(soonest_in_row(before, after, edge, i), min(aim(before[i]), latest))
+    span.start == max(soonest_in_row(before, after, edge, i), min(goal_in_row(before[i]), latest))
   }
 }
 
@@ -59,7 +61,7 @@ spec fn is_restored(before: [Span], after: [Span], edge: Int, wall: Int, site: S
 
 spec fn started_soonest(before: [Span], after: [Span], edge: Int) -> Bool {
   only_starts_differ(before, after) and every i, span in after {
-    span.start == max(lowest(before[i]), frontier_at(after, i, edge))
+    span.start == max(floor_in_row(before[i]), frontier_at(after, i, edge))
       and span.start <= before[i].start
   }
 }
@@ -72,7 +74,7 @@ spec fn pushed_apart(before: [Span], after: [Span]) -> Bool {
 spec fn slid(before: [Span], after: [Span], wall: Int) -> Bool {
   only_starts_differ(before, after) and every i, span in after {
     latest = next_start(after, i, wall) - span.length - span.gap_after
-    span.start == max(before[i].start, min(aim(before[i]), latest)) and span.start <= latest
+    span.start == max(before[i].start, min(goal_in_row(before[i]), latest)) and span.start <= latest
   }
 }
 

@@ -3,7 +3,7 @@
 part of slot
 
 // The stretch holds the spans after `index`, up to the first that can't be pushed.
-spec fn reaches_later(stretch: Stretch, spans: [Span], index: Int, may_push: Bool) -> Bool {
+spec fn is_later_stretch(stretch: Stretch, spans: [Span], index: Int, may_push: Bool) -> Bool {
   stop = index + 1 + stretch.spans.size
   0 <= index
     and stop <= spans.size
@@ -13,19 +13,19 @@ spec fn reaches_later(stretch: Stretch, spans: [Span], index: Int, may_push: Boo
 }
 
 // The stretch mirrors the spans before `index`, back to the nearest pin or to time 0.
-spec fn reaches_earlier(stretch: Stretch, spans: [Span], index: Int, may_push: Bool) -> Bool {
+spec fn is_earlier_stretch(stretch: Stretch, spans: [Span], index: Int, may_push: Bool) -> Bool {
   first = index - stretch.spans.size
-  floor = end_of_time - stretch.wall
+  unmirrored_wall = end_of_time - stretch.wall
   0 <= first
     and index < spans.size
     and (every i, image in stretch.spans { is_mirror_of(image, spans[index - 1 - i]) })
     and (every i in first + 1..index { not spans[i].is_pinned })
     and if not may_push {
-      first == index and floor == (spans.get(index - 1)?.gap_end() else 0)
+      first == index and unmirrored_wall == (spans.get(index - 1)?.gap_end() else 0)
     } else if first < index and spans[first].is_pinned {
-      floor == spans[first].start
+      unmirrored_wall == spans[first].start
     } else {
-      first == 0 and floor == 0
+      first == 0 and unmirrored_wall == 0
     }
 }
 
@@ -144,11 +144,11 @@ proof fn sides_take_turns(slot: Slot, after: [Span]) {
   require slot.gave_way_later(after), slot.gave_way_earlier(after)
   require slot.cut_by_priority_later(after), slot.cut_by_priority_earlier(after)
   require slot.used_free_time_later(after), slot.used_free_time_earlier(after)
-  claim if slot.direction is :both and slot.is_fair(after[slot.index]) {
+  claim if slot.direction is :both and slot.lengthening_cuts_by_priority(after[slot.index]) {
     push_rules.follows_priority_across(slot.spans, after, slot.index)
   }
 
-  if slot.direction is :both and slot.is_fair(after[slot.index]) {
+  if slot.direction is :both and slot.lengthening_cuts_by_priority(after[slot.index]) {
     first = slot.index - slot.earlier.spans.size
     stop = slot.index + 1 + slot.later.spans.size
     prove every i in first..slot.index {
@@ -177,7 +177,7 @@ proof fn pair_takes_turns(slot: Slot, after: [Span], early: Int, late: Int) {
   require slot.gave_way_later(after), slot.gave_way_earlier(after)
   require slot.cut_by_priority_later(after), slot.cut_by_priority_earlier(after)
   require slot.used_free_time_later(after), slot.used_free_time_earlier(after)
-  require slot.is_fair(after[slot.index])
+  require slot.lengthening_cuts_by_priority(after[slot.index])
   require slot.index - slot.earlier.spans.size <= early < slot.index
   require slot.index < late <= slot.index + slot.later.spans.size
   claim take_turns(slot.spans, after, early, late)
@@ -187,7 +187,7 @@ proof fn delayed_takes_its_turn(slot: Slot, after: [Span]) {
   require slot.gave_way_later(after),
     slot.cut_by_priority_later(after),
     slot.used_free_time_later(after)
-  claim if slot.takes_its_turn(after[slot.index].length, after[slot.index].gap_end()) {
+  claim if slot.delay_cuts_by_priority(after[slot.index].length, after[slot.index].gap_end()) {
     push_rules.delayed_gives_in_turn(slot.spans, after, slot.index, slot.direction)
   }
 
