@@ -6,10 +6,12 @@ pub module
 
 must not panic
 
+import ./change { target_index }
 import ./common_rules
 import ./direction
 import ./give_back { give_back }
 import ./give_back_rules { freed, gives_back, scope_of }
+import ./outcome { effect }
 import ./push_rules
 import ./regain { Site }
 import ./row { first_out_of_order, in_order }
@@ -20,53 +22,11 @@ pub type Time = span.Time
 pub type Span = span.Span
 pub type Plan = span.Plan
 pub type Direction = direction.Direction
-
-pub type Change =
-  // Adds a span with exactly its start and length, ahead of the one that's now at `index`.
-  | insert(index: Int, span: Span)
-  // Moves the span at `index` later, or earlier if `by` is negative. It keeps its length. If it has
-  // a plan, its new start becomes its planned start, but a move by 0 leaves the plan alone.
-  | move(index: Int, by: Int)
-  // Makes the span at `index` longer, at whichever end the direction allows.
-  | lengthen(index: Int, by: Time)
-  // Takes time off the end of the span at `index`, down to its minimum, or to 0 if it has none.
-  // Unless that's by 0, a planned length above the new length comes down to it. Then time is
-  // given back, even after a shortening by 0.
-  | shorten(index: Int, by: Time)
-  // Removes the span at `index`, along with its gap, and gives time back. This always fits.
-  | cancel(index: Int)
-  // Starts the span at `index` later, as a move does. But once the free time has run out it can be
-  // cut too, and gives before any neighbor of its own priority. Its planned length stays.
-  | delay(index: Int, by: Time)
-
-pub type Outcome =
-  | fits(Revision)
-  // Holds the largest change of the same kind that would have fit. Only an insert can have none.
-  | no_room(largest: Change?)
-
-// The new agenda, and what happened to each span in it.
-pub data Revision { spans: List<Span>, effects: List<Effect> }
-
-pub type Effect =
-  | untouched
-  | inserted
-  // The start is later by `moved_by`, and the length greater by `resized_by`. Either may be
-  // negative or 0.
-  | adjusted(moved_by: Int, resized_by: Int)
-
-pub type Invalid =
-  // This span starts before the one ahead of it has ended, or in that one's gap.
-  | out_of_order(index: Int)
-  | bad_index(index: Int)
-
-Invalid is Shown {
-  fn text(self) -> Text {
-    match self {
-      :out_of_order(index) => "span {index} starts too early for the one before it"
-      :bad_index(index) => "the agenda has no position {index}"
-    }
-  }
-}
+pub type Change = change.Change
+pub type Outcome = outcome.Outcome
+pub type Revision = outcome.Revision
+pub type Effect = outcome.Effect
+pub type Invalid = outcome.Invalid
 
 // Makes every span's present start and length its plan.
 pub fn with_plans(spans: [Span]) -> List<Span> {
@@ -192,7 +152,7 @@ pub fn apply(spans: [Span], change: Change, direction: Direction = :later) -> Ou
   }
 
   if first_out_of_order(spans) is some(index) { fail :out_of_order(index) }
-  index = change.index()
+  index = target_index(change)
   is_insert = change is :insert(_, _)
   if not (0 <= index < spans.size + if is_insert { 1 } else { 0 }) { fail :bad_index(index) }
 
@@ -222,7 +182,7 @@ inline fn push(before: [Span], change: Change, direction: Direction) -> Outcome 
     and others_in_order(before, common_rules.index_of(change))
   proved require change is :insert(_, _) or in_order(before)
 
-  index = change.index()
+  index = target_index(change)
   slot = Slot.new(before, index, direction)
   proof no_arrangement_has_more_room(slot)
   largest = largest_that_fits(slot, change)
@@ -260,13 +220,6 @@ fn cancel(spans: [Span], index: Size, direction: Direction) -> Revision {
   Revision { spans: after, effects }
 }
 
-fn Change.index(self) -> Int {
-  match self {
-    :insert(index, _) | :move(index, _) | :lengthen(index, _) | :delay(index, _) => index
-    :shorten(index, _) | :cancel(index) => index
-  }
-}
-
 // Returns the change itself if all of it fits.
 inline fn largest_that_fits(slot: Slot, change: Change) -> Change? {
   match change {
@@ -301,9 +254,4 @@ inline fn shortened(span: Span, by: Time) -> Span {
   length = span.length - by
   plan = span.plan.map(plan => Plan { ..plan, length: min(plan.length, length) })
   Span { ..span, length, plan }
-}
-
-fn effect(before: Span, after: Span) -> Effect {
-  if after == before { return :untouched }
-  :adjusted(after.start - before.start, after.length - before.length)
 }
