@@ -26,3 +26,9 @@ pub fn target_index(change: Change) -> Int {
     :shorten(index, _) | :cancel(index) => index
   }
 }
+
+// The highest index that the change may have in an agenda of this size. An insert can also go after
+// the last span.
+pub fn highest_index(change: Change, size: Size) -> Int {
+  if change is :insert(_, _) { size } else { size - 1 }
+}

@@ -1,18 +1,51 @@
-// Puts spans back toward their plans, once a shortening or a cancellation has freed some time.
+// The two changes that free some time, and how they then put spans back toward their plans.
 
 part proofs/give_back
 
 import ./direction { Direction }
 import ./give_back_rules { Scope }
+import ./outcome { Outcome, Revision, effect }
 import ./regain { Site, full_length, has_its_due, is_possible, regain, takes_from_one_ahead }
 import ./row {
   could_end_by, fits_before, frontier_at, in_order, lies_before, lies_between, next_start,
   time_taken,
 }
-import ./span { Span, Time, end_of_time }
+import ./span { Plan, Span, Time, end_of_time }
+
+pub fn shorten(spans: [Span], index: Size, by: Time, direction: Direction) -> Outcome {
+  proved require index < spans.size and in_order(spans)
+
+  most = spans[index].length - (spans[index].min_length else 0)
+  if by > most { return :no_room(:shorten(index, most)) }
+
+  var after = copy spans
+  after[index] = shortened(spans[index], by)
+  give_back(edit after, Site { split: index + 1, has_shortened: true }, direction)
+  effects = List.filled_by(after.size, i => effect(spans[i], after[i]))
+  :fits(Revision { spans: after, effects })
+}
+
+pub fn cancel(spans: [Span], index: Size, direction: Direction) -> Outcome {
+  proved require index < spans.size and in_order(spans)
+
+  var after = copy spans
+  _ = after.remove(index)
+  give_back(edit after, Site { split: index, has_shortened: false }, direction)
+  effects =
+    List.filled_by(after.size, i => effect(spans[if i < index { i } else { i + 1 }], after[i]))
+  :fits(Revision { spans: after, effects })
+}
+
+// The plan comes down too, or else the span would later regain time that it doesn't need.
+inline fn shortened(span: Span, by: Time) -> Span {
+  if by == 0 { return span }
+  length = span.length - by
+  plan = span.plan.map(plan => Plan { ..plan, length: min(plan.length, length) })
+  Span { ..span, length, plan }
+}
 
 // The spans that take part are all in one row, and no other is touched.
-pub fn give_back(edit spans: [Span], site: Site, direction: Direction) {
+fn give_back(edit spans: [Span], site: Site, direction: Direction) {
   proved require in_order(spans) and site.split <= spans.size
   spec scope = Scope { split: site.split, has_shortened: site.has_shortened, direction }
   claim give_back_rules.gives_back(old spans, spans, scope)

@@ -6,16 +6,15 @@ pub module
 
 must not panic
 
-import ./change { target_index }
+import ./change { highest_index, target_index }
 import ./common_rules
 import ./direction
-import ./give_back { give_back }
+import ./give_back
 import ./give_back_rules { freed, gives_back, scope_of }
-import ./outcome { effect }
+import ./outcome
+import ./push
 import ./push_rules
-import ./regain { Site }
-import ./row { first_out_of_order, in_order }
-import ./slot { Slot, no_arrangement_has_more_room, others_in_order }
+import ./row { first_out_of_order }
 import ./span
 
 pub type Time = span.Time
@@ -88,6 +87,10 @@ pub fn apply(spans: [Span], change: Change, direction: Direction = :later) -> Ou
     every other: List<Span> {
       push_rules.is_by_the_rules(was, other, change, direction) == (other == now.spans)
     }
+  } by {
+    if result is :fits(now) {
+      push_rules.only_one_answer(was, now.spans, change, direction)
+    }
   }
 
   // No span loses time if the change could have been made at the cost of less important ones alone,
@@ -97,6 +100,10 @@ pub fn apply(spans: [Span], change: Change, direction: Direction = :later) -> Ou
       if push_rules.makes(other, was, change, direction) {
         push_rules.is_no_kinder(other, was, now.spans)
       }
+    }
+  } by {
+    if result is :fits(now) {
+      push_rules.no_arrangement_is_kinder(was, now.spans, change, direction)
     }
   }
 
@@ -153,105 +160,14 @@ pub fn apply(spans: [Span], change: Change, direction: Direction = :later) -> Ou
 
   if first_out_of_order(spans) is some(index) { fail :out_of_order(index) }
   index = target_index(change)
-  is_insert = change is :insert(_, _)
-  if not (0 <= index < spans.size + if is_insert { 1 } else { 0 }) { fail :bad_index(index) }
+  if not (0 <= index <= highest_index(change, spans.size)) { fail :bad_index(index) }
 
   match change {
-    :insert(_, span) => push(with_inserted(spans, index, span), change, direction)
-    :move(_, _) | :lengthen(_, _) | :delay(_, _) => push(spans, change, direction)
-    :shorten(_, by) => shorten(spans, index, by, direction)
-    :cancel(_) => :fits(cancel(spans, index, direction))
+    :insert(_, span) => push.insert(spans, index, span, direction)
+    :move(_, by) => push.move(spans, index, by, direction)
+    :lengthen(_, by) => push.lengthen(spans, index, by, direction)
+    :delay(_, by) => push.delay(spans, index, by, direction)
+    :shorten(_, by) => give_back.shorten(spans, index, by, direction)
+    :cancel(_) => give_back.cancel(spans, index, direction)
   }
-}
-
-fn with_inserted(spans: [Span], index: Size, span: Span) -> List<Span> {
-  proved require index <= spans.size
-  claim result == spans[..index] + [span] + spans[index..]
-
-  var all = List<Span>()
-  all.reserve(spans.size + 1)
-  all.extend(spans[..index])
-  all.push(span)
-  all.extend(spans[index..])
-  all
-}
-
-// Any inserted span is already in its place in `before`.
-inline fn push(before: [Span], change: Change, direction: Direction) -> Outcome {
-  proved require common_rules.is_push(change)
-    and others_in_order(before, common_rules.index_of(change))
-  proved require change is :insert(_, _) or in_order(before)
-
-  index = target_index(change)
-  slot = Slot.new(before, index, direction)
-  proof no_arrangement_has_more_room(slot)
-  largest = largest_that_fits(slot, change)
-  if largest != change { return :no_room(largest) }
-
-  after = slot.filled_with(changed_span(slot, change))
-  proof push_rules.only_one_answer(before, after, change, direction)
-  proof push_rules.no_arrangement_is_kinder(before, after, change, direction)
-  var effects = List.filled_by(after.size, i => effect(before[i], after[i]))
-  if change is :insert(_, _) { effects[index] = :inserted }
-  :fits(Revision { spans: after, effects })
-}
-
-fn shorten(spans: [Span], index: Size, by: Time, direction: Direction) -> Outcome {
-  proved require index < spans.size and in_order(spans)
-
-  most = spans[index].length - (spans[index].min_length else 0)
-  if by > most { return :no_room(:shorten(index, most)) }
-
-  var after = copy spans
-  after[index] = shortened(spans[index], by)
-  give_back(edit after, Site { split: index + 1, has_shortened: true }, direction)
-  effects = List.filled_by(after.size, i => effect(spans[i], after[i]))
-  :fits(Revision { spans: after, effects })
-}
-
-fn cancel(spans: [Span], index: Size, direction: Direction) -> Revision {
-  proved require index < spans.size and in_order(spans)
-
-  var after = copy spans
-  _ = after.remove(index)
-  give_back(edit after, Site { split: index, has_shortened: false }, direction)
-  effects =
-    List.filled_by(after.size, i => effect(spans[if i < index { i } else { i + 1 }], after[i]))
-  Revision { spans: after, effects }
-}
-
-// Returns the change itself if all of it fits.
-inline fn largest_that_fits(slot: Slot, change: Change) -> Change? {
-  match change {
-    :insert(index, _) => :insert(index, try slot.largest_insert())
-    :move(index, by) => :move(index, slot.largest_move(by))
-    :lengthen(index, by) => :lengthen(index, min(by, slot.largest_growth()))
-    :delay(index, by) => :delay(index, min(by, slot.largest_delay()))
-    :shorten(_, _) | :cancel(_) => panic("only a push has a slot")
-  }
-}
-
-inline fn changed_span(slot: Slot, change: Change) -> Span {
-  match change {
-    :insert(_, span) => span
-    :move(_, by) => moved(slot.span(), by)
-    :lengthen(_, by) => slot.grown(by)
-    :delay(_, by) => moved(slot.cut_for_delay(by), by)
-    :shorten(_, _) | :cancel(_) => panic("only a push has a slot")
-  }
-}
-
-// The plan goes along with the span, or else giving time back would undo the move.
-inline fn moved(span: Span, by: Int) -> Span {
-  if by == 0 { return span }
-  start = span.start + by
-  Span { ..span, start, plan: span.plan.map(plan => Plan { ..plan, start }) }
-}
-
-// The plan comes down too, or else the span would later regain time that it doesn't need.
-inline fn shortened(span: Span, by: Time) -> Span {
-  if by == 0 { return span }
-  length = span.length - by
-  plan = span.plan.map(plan => Plan { ..plan, length: min(plan.length, length) })
-  Span { ..span, length, plan }
 }

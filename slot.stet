@@ -12,13 +12,29 @@ import ./stretch { Stretch }
 
 // The span at `index` may be anywhere, but the others are in order. A stretch is only ever pushed
 // toward later times, so `earlier` holds its spans as they look in a mirror.
-pub type Slot { spans: [Span], index: Size, direction: Direction, earlier: Stretch, later: Stretch }
+pub type Slot {
+  pub readonly spans: [Span],
+  index: Size,
+  direction: Direction,
+  earlier: Stretch,
+  later: Stretch,
+}
   claim others_in_order(@spans, @index)
   claim is_earlier_stretch(@earlier, @spans, @index, @direction.allows_earlier)
   claim is_later_stretch(@later, @spans, @index, @direction.allows_later)
 
 pub fn Slot.new(spans: [Span], index: Size, direction: Direction) -> Slot {
   proved require others_in_order(spans, index)
+
+  // However the neighbors are arranged within the rules, the slot's span stays inside its limits.
+  claim every other: List<Span> {
+    if push_rules.is_lawful_push(spans, other, index, direction) {
+      result.has_room_for(other[index])
+    }
+  } by {
+    later_spans_need_room(result, other, result.later.spans.size)
+    earlier_spans_need_room(result, other, result.earlier.spans.size)
+  }
 
   Slot {
     spans,

@@ -195,18 +195,6 @@ proof fn delayed_takes_its_turn(slot: Slot, after: [Span]) {
   prove every i in slot.index + 1..stop { slot.spans[i] == slot.later.spans[i - slot.index - 1] }
 }
 
-// However the neighbors are arranged within the rules, the slot's span stays inside its limits.
-pub proof fn no_arrangement_has_more_room(slot: Slot) {
-  claim every other: List<Span> {
-    if push_rules.is_lawful_push(slot.spans, other, slot.index, slot.direction) {
-      slot.has_room_for(other[slot.index])
-    }
-  } by {
-    later_spans_need_room(slot, other, slot.later.spans.size)
-    earlier_spans_need_room(slot, other, slot.earlier.spans.size)
-  }
-}
-
 // The least time that spans and their gaps can take.
 spec fn least_time(spans: [Span]) -> Int { time_taken(spans) - spans.sum(span => span.spare()) }
 
