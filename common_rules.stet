@@ -69,6 +69,12 @@ pub spec fn is_empty_insert(change: Change) -> Bool {
   change is :insert(_, span) and span.length == 0
 }
 
+// An offer is a smaller change, but never a span that lasts no time. Only an insert can have none.
+pub spec fn is_smaller_offer(offer: Change?, change: Change) -> Bool {
+  smaller = offer else return change is :insert(_, _)
+  is_part_of(smaller, change) and smaller != change and not is_empty_insert(smaller)
+}
+
 // Each effect says what happened to its span.
 pub spec fn tells(effects: [Effect], before: [Span], after: [Span], change: Change) -> Bool {
   effects.size == after.size == before.size and every i, effect in effects {

@@ -6,7 +6,7 @@
 
 part proofs/push_rules
 
-import ./common_rules { ends_at, has_no_overlap, index_of }
+import ./common_rules { ends_at, has_no_overlap, index_of, is_empty_insert, is_part_of }
 import ./ripple { Change, Direction, Span }
 
 spec fn shortest(span: Span) -> Int { span.min_length else span.length }
@@ -198,6 +198,15 @@ pub spec fn delayed_gives_in_turn(
     }
 }
 
+// A delay leaves the spans before it alone, and never has a span start or end earlier.
+pub spec fn delay_only_goes_later(before: [Span], after: [Span], index: Int) -> Bool {
+  after.size == before.size and every i, span in after {
+    (i >= index or span == before[i])
+      and span.start >= before[i].start
+      and span.start + span.length >= before[i].start + before[i].length
+  }
+}
+
 // `after` is one way to make the change within the rules, however much it disturbs.
 pub spec fn makes(after: [Span], before: [Span], change: Change, direction: Direction) -> Bool {
   index = index_of(change)
@@ -207,7 +216,7 @@ pub spec fn makes(after: [Span], before: [Span], change: Change, direction: Dire
 }
 
 // `after` makes the change, and follows every rule above on who gives way.
-pub spec fn is_by_the_rules(
+spec fn is_by_the_rules(
   before: [Span],
   after: [Span],
   change: Change,
@@ -231,14 +240,77 @@ spec fn grows_both_ways(span: Span, change: Change, direction: Direction) -> Boo
   change is :lengthen(_, _) and direction is :both and not span.is_pinned
 }
 
+// `after` follows those rules, and they leave nothing open, so no other agenda does.
+pub spec fn is_the_only_answer(
+  before: [Span],
+  after: [Span],
+  change: Change,
+  direction: Direction,
+) -> Bool {
+  is_by_the_rules(before, after, change, direction) and every other: List<Span> {
+    if is_by_the_rules(before, other, change, direction) { other == after }
+  }
+}
+
 // For each span that `after` cuts, `other` cuts one that's at least as important. A delayed
 // span counts as any other does, and no other push cuts its own span.
-pub spec fn is_no_kinder(other: [Span], before: [Span], after: [Span]) -> Bool {
+spec fn is_no_kinder(other: [Span], before: [Span], after: [Span]) -> Bool {
   other.size == after.size == before.size and every i, span in after {
     if span.length < before[i].length {
       any j in 0..other.size {
         other[j].length < before[j].length and before[j].priority >= span.priority
       }
+    }
+  }
+}
+
+// No span loses time if the change could have been made at the cost of less important ones alone,
+// or at no cost. This doesn't depend on what the rules above count as usable.
+pub spec fn cuts_nothing_needlessly(
+  before: [Span],
+  after: [Span],
+  change: Change,
+  direction: Direction,
+) -> Bool {
+  every other: List<Span> {
+    if makes(other, before, change, direction) { is_no_kinder(other, before, after) }
+  }
+}
+
+pub spec fn cannot_be_made(before: [Span], change: Change, direction: Direction) -> Bool {
+  every other: List<Span> { not makes(other, before, change, direction) }
+}
+
+// Any part of the change that could be made gets an offer that's at least as large.
+pub spec fn is_largest_offer(
+  offer: Change?,
+  before: [Span],
+  change: Change,
+  direction: Direction,
+) -> Bool {
+  every part: Change {
+    every other: List<Span> {
+      if is_part_of(part, change)
+          and not is_empty_insert(part)
+          and makes(other, before, part, direction) {
+        offer is some(smaller) and is_part_of(part, smaller)
+      }
+    }
+  }
+}
+
+// A refused insert couldn't be any longer than its offer, or last any time if it has none. This
+// covers every length at that start, even beyond the one that was asked for.
+pub spec fn no_insert_is_longer(
+  offer: Change?,
+  before: [Span],
+  change: Change,
+  direction: Direction,
+) -> Bool {
+  :insert(index, asked) = change else return true
+  0 <= index < before.size and every other: List<Span> {
+    if is_lawful_push(before, other, index, direction) and other[index].start == asked.start {
+      other[index].length <= if offer is some(:insert(_, offered)) { offered.length } else { 0 }
     }
   }
 }

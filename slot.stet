@@ -172,6 +172,7 @@ pub fn Slot.filled_with(self, span: Span) -> List<Span> {
   claim push_rules.follows_priority(@spans, result, @index)
   claim push_rules.nearest_gives_first(@spans, result, @index)
   claim push_rules.stops_when_absorbed(@spans, result, @index)
+  claim every i in @index + 1..result.size { result[i].gap_end() >= @spans[i].gap_end() }
   claim if @direction is :both and @lengthening_uses_free_time(span) {
     push_rules.uses_later_time_first(@spans, result, @index)
       and push_rules.uses_both_sides_first(@spans, result, @index)

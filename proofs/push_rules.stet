@@ -13,7 +13,9 @@ pub proof fn no_arrangement_is_kinder(
 ) {
   require in_order_up_to(before, index_of(change))
   require is_by_the_rules(before, after, change, direction)
-  claim every other: List<Span> {
+  claim cuts_nothing_needlessly(before, after, change, direction)
+
+  prove every other: List<Span> {
     if makes(other, before, change, direction) { is_no_kinder(other, before, after) }
   } by {
     is_not_kinder(other, before, after, change, direction)
@@ -192,7 +194,9 @@ proof fn starts_no_earlier(
 pub proof fn only_one_answer(before: [Span], after: [Span], change: Change, direction: Direction) {
   require in_order_up_to(before, index_of(change))
   require is_by_the_rules(before, after, change, direction)
-  claim every other: List<Span> {
+  claim is_the_only_answer(before, after, change, direction)
+
+  prove every other: List<Span> {
     if is_by_the_rules(before, other, change, direction) { other == after }
   } by {
     answers_agree(other, before, after, change, direction)
