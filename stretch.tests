@@ -1,3 +1,5 @@
+import ./tests/helpers { times }
+
 // There are 5 free after the first span, 10 after the second's gap and 5 before the wall.
 fn sample() -> Stretch {
   spans: List<Span> = [
@@ -7,10 +9,6 @@ fn sample() -> Stretch {
   ]
 
   Stretch.new(spans, 185)
-}
-
-fn times_after_push(edge: Time) -> List<(Int, Int)> {
-  sample().pushed_to(edge).map(span => (Int(span.start), Int(span.end())))
 }
 
 test "a stretch knows how far it can be pushed" {
@@ -23,12 +21,12 @@ test "a push that doesn't reach the spans leaves them alone" {
 }
 
 test "a push uses the nearest free time, and keeps the required gaps" {
-  expect times_after_push(105) == [(105, 125), (125, 145), (160, 180)]
-  expect times_after_push(112) == [(112, 132), (132, 152), (160, 180)]
-  expect times_after_push(120) == [(120, 140), (140, 160), (165, 185)]
+  expect times(sample().pushed_to(105)) == "105/20 125/20 160/20"
+  expect times(sample().pushed_to(112)) == "112/20 132/20 160/20"
+  expect times(sample().pushed_to(120)) == "120/20 140/20 165/20"
 }
 
 test "a push that meets the wall cuts spans by priority" {
-  expect times_after_push(121) == [(121, 141), (141, 161), (166, 185)]
-  expect times_after_push(135) == [(135, 145), (145, 165), (170, 185)]
+  expect times(sample().pushed_to(121)) == "121/20 141/20 166/19"
+  expect times(sample().pushed_to(135)) == "135/10 145/20 170/15"
 }

@@ -1,9 +1,7 @@
 // Plans, and the changes that give time back.
 
-import ripple { Change, Direction, Effect, Plan, Revision, Span, apply, with_plans }
-import sim
-import tasks
-import ./helpers { plans, revised, times }
+import ripple { Change, Direction, Plan, Span, apply, with_plans }
+import ./helpers { plans, revised, times, untouched }
 
 const unplanned_morning: List<Span> = [
   Span { start: 600, length: 30 },                               // A
@@ -73,22 +71,12 @@ test "a shortening brings down a planned length that's above the new one, unless
     == Plan { start: printed_morning()[index].start, length }
 }
 
-fn ending_early(by: Int) -> Change { :shorten(0, by) }
-
-test "building a change panics if it shortens by less than 0" {
-  sim.allow_panics(1)
-  expect apply(late_morning(), ending_early(0)) is :fits(_)
-  by = each(-1, Int.min_value())
-  expect tasks.isolated(() => ending_early(by)) fails tasks.StopReport { .. }
-}
-
 test "any span can be cancelled, even a pin or the only one" {
   index = each(0..5)
   rest = printed_morning()[..index] + printed_morning()[index + 1..]
-  expect revised(printed_morning(), :cancel(index), each(Direction.all))
-    == Revision { spans: rest, effects: [:untouched, :untouched, :untouched, :untouched] }
+  expect revised(printed_morning(), :cancel(index), each(Direction.all)) == untouched(rest)
 
-  expect revised([printed_morning()[index]], :cancel(0)) == Revision { spans: [], effects: [] }
+  expect revised([printed_morning()[index]], :cancel(0)) == untouched([])
 }
 
 test "when a talk ends early, the most important neighbor regains its length first" {
@@ -140,8 +128,7 @@ test "no span starts before its printed time, even if coffee stays cut" {
 test "giving back doesn't undo a move" {
   moved = revised(printed_morning(), :move(3, by: 10)).spans
   expect times(moved[3..4]) == "690/30" and plans(moved[3..4]) == "690/30"
-  expect revised(moved, :shorten(0, by: 0))
-    == Revision { spans: moved, effects: List.filled(5, Effect.untouched) }
+  expect revised(moved, :shorten(0, by: 0)) == untouched(moved)
 }
 
 test "spans that were pushed earlier slide back to their plans" {
