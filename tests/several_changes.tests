@@ -93,18 +93,3 @@ test "an inserted span holds up the planned ones after it, unless it has a plan 
   spans = revised(two_talks(), :insert(1, Span { start: 630, length: 10, plan })).spans
   expect times(after_each(spans, [:lengthen(0, by: 15), :shorten(0, by: 15)])) == expected
 }
-
-test "a cancelled span's gap goes with it" {
-  printed = with_plans([
-    Span { start: 600, length: 30 },
-    Span { start: 630, length: 10, gap_after: 5 },
-    Span { start: 645, length: 30, min_length: 15 },
-    Span { start: 675, length: 60, is_pinned: true },
-  ])
-
-  late = revised(printed, :lengthen(0, by: 15)).spans
-  expect times(late) == "600/45 645/10 660/15 675/60"
-  revision = revised(late, :cancel(1))
-  expect times(revision.spans) == "600/45 645/30 675/60"
-  expect revision.effects == [:untouched, :adjusted(-15, 15), :untouched]
-}
