@@ -1,6 +1,7 @@
 // Delays, which a span can make up by being cut.
 
 import ripple { Direction, Span, apply, with_plans }
+import ./generators { Amount, Shape, laid_out }
 import ./helpers { plans, revised, times, untouched }
 
 const unplanned_talks: List<Span> = [
@@ -118,4 +119,20 @@ test "a span whose minimum is 0 can be delayed until nothing is left, even at th
   spans = [Span { start: 0, length: all - 2, min_length: 0, gap_after: 2 }]
   expect apply(spans, :delay(0, by: all)) == :no_room(:delay(0, by: all - 2))
   expect times(revised(spans, :delay(0, by: all - 2)).spans) == "{all - 2}/0"
+}
+
+test "a delay fits whenever a move does, and costs no neighbor more" (
+  shapes: List<Shape>,
+  by: Amount,
+) {
+  spans = laid_out(shapes)
+  direction = each(Direction.all)
+  for index in 0..spans.size {
+    :fits(moved) = apply(spans, :move(index, by), direction) else continue
+    :fits(delayed) = apply(spans, :delay(index, by), direction) else panic("the delay should fit")
+    for at, span in delayed.spans {
+      expect span.start <= moved.spans[at].start
+      expect at == index or span.length >= moved.spans[at].length
+    }
+  }
 }

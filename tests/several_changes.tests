@@ -1,7 +1,31 @@
 // Changes that are made one after another, and how much of them giving time back undoes.
 
-import ripple { Change, Direction, Plan, Span, with_plans }
+import ripple { Change, Direction, Plan, Span, apply, with_plans }
+import ./generators { Amount, Shape, laid_out }
 import ./helpers { plans, revised, times }
+
+// Makes a change, and then one that should undo it.
+fn expect_undone(spans: [Span], change: Change, undo: Change) {
+  for direction in Direction.all {
+    :fits(changed) = apply(spans, change, direction) else continue
+    expect apply(changed.spans, undo, direction) is :fits(undone) and undone.spans == spans
+  }
+}
+
+test "an agenda that's on its plan comes back exactly" (
+  shapes: List<Shape>,
+  added: Shape,
+  by: Amount,
+) {
+  spans = with_plans(laid_out(shapes))
+  for index in 0..=spans.size {
+    near = spans.get(index)?.start else spans.last()?.start else 0
+    expect_undone(spans, :insert(index, added.at(max(near + by - 7, 0))), :cancel(index))
+    if index < spans.size {
+      expect_undone(spans, :lengthen(index, by), :shorten(index, by))
+    }
+  }
+}
 
 fn after_each(spans: [Span], changes: [Change], direction: Direction = :later) -> List<Span> {
   var agenda = copy spans
