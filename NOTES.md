@@ -32,7 +32,3 @@
     down to the new length.
 11. **Rejections.** A rejected request names the first span that's out of order, or else the bad
     index.
-
-## Other rules
-- A pinned span can't be moved or delayed, so either change to one is offered by 0.
-- An offer changes nothing until the caller applies it.
