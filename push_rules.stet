@@ -128,8 +128,8 @@ pub spec fn stops_when_absorbed(before: [Span], after: [Span], index: Int) -> Bo
     }
 }
 
-// If a neighbor was cut, each less important one that could have helped on that side is at
-// its minimum. Cutting a span frees the time just after it.
+// If a neighbor was cut, each less important one that could have helped on that side is at its
+// minimum. Cutting a span frees the time just after it.
 pub spec fn follows_priority(before: [Span], after: [Span], index: Int) -> Bool {
   after.size == before.size and every i, span in after {
     every j, other in after {
@@ -144,8 +144,8 @@ pub spec fn follows_priority(before: [Span], after: [Span], index: Int) -> Bool 
   }
 }
 
-// If a neighbor was cut, each one of the same priority that's between it and the changed span
-// is at its minimum.
+// If a neighbor was cut, each one of the same priority that's between it and the changed span is at
+// its minimum.
 pub spec fn nearest_gives_first(before: [Span], after: [Span], index: Int) -> Bool {
   after.size == before.size and every i, span in after {
     every j, other in after {
@@ -157,8 +157,8 @@ pub spec fn nearest_gives_first(before: [Span], after: [Span], index: Int) -> Bo
   }
 }
 
-// If a neighbor was cut, each less important one that could have helped on the other side is
-// at its minimum. Of two that are equally important, the one after the changed span gives first.
+// If a neighbor was cut, each less important one that could have helped on the other side is at its
+// minimum. Of two that are equally important, the one after the changed span gives first.
 pub spec fn follows_priority_across(before: [Span], after: [Span], index: Int) -> Bool {
   after.size == before.size and every i, span in after {
     every j, other in after {
@@ -171,9 +171,9 @@ pub spec fn follows_priority_across(before: [Span], after: [Span], index: Int) -
   }
 }
 
-// A delayed span was cut only if the free time that it could use is gone, and each less
-// important neighbor that could have helped is at its minimum. If any other neighbor was cut,
-// the delayed span is at its own minimum.
+// A delayed span was cut only if the free time that it could use is gone, and each less important
+// neighbor that could have helped is at its minimum. If any other neighbor was cut, the delayed
+// span is at its own minimum.
 pub spec fn delayed_gives_in_turn(
   before: [Span],
   after: [Span],
@@ -252,8 +252,8 @@ pub spec fn is_the_only_answer(
   }
 }
 
-// For each span that `after` cuts, `other` cuts one that's at least as important. A delayed
-// span counts as any other does, and no other push cuts its own span.
+// For each span that `after` cuts, `other` cuts one that's at least as important. A delayed span
+// counts as any other does, and no other push cuts its own span.
 spec fn is_no_kinder(other: [Span], before: [Span], after: [Span]) -> Bool {
   other.size == after.size == before.size and every i, span in after {
     if span.length < before[i].length {

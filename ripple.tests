@@ -37,10 +37,8 @@ test "building a change panics if it lengthens, shortens or delays by less than 
 }
 
 test "an agenda that's out of order is rejected" {
-  expect apply(
-    [conference[0], conference[2], conference[1]],
-    :lengthen(0, by: 1),
-  ) fails :out_of_order(2)
+  spans = [conference[0], conference[2], conference[1]]
+  expect apply(spans, :lengthen(0, by: 1)) fails :out_of_order(2)
 }
 
 test "the first span at fault is named, even if the index is bad too" {

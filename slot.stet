@@ -55,7 +55,7 @@ fn later_stretch(spans: [Span], index: Size, may_push: Bool) -> Stretch {
   Stretch.new(copy rest[..reach], rest.get(reach)?.start else end_of_time)
 }
 
-// Here a pin's start is the wall. The pin itself is in the stretch, since its end may be trimmed.
+// Here a pin's start is the wall. The pin itself is in the stretch, since its end may be cut.
 fn earlier_stretch(spans: [Span], index: Size, may_push: Bool) -> Stretch {
   proved require others_in_order(spans, index)
   claim is_earlier_stretch(result, spans, index, may_push)

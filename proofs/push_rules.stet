@@ -1,7 +1,7 @@
-// Shows that an agenda that follows the rules cuts no span needlessly. If it cuts one, then
-// that side is packed, and its less important spans are at their minimums. So an arrangement that
-// cut only those would leave less room for the changed span. The same argument shows that
-// only one agenda follows the rules.
+// Shows that an agenda that follows the rules cuts no span needlessly. If it cuts one, then that
+// side is packed, and its less important spans are at their minimums. So an arrangement that cut
+// only those would leave less room for the changed span. The same argument shows that only one
+// agenda follows the rules.
 
 part of push_rules
 
@@ -82,8 +82,8 @@ proof fn cannot_be_spared(
   }
 }
 
-// A delayed span that was cut is packed against the wall after it. So it could only be longer
-// at the cost of a neighbor that's at least as important.
+// A delayed span that was cut is packed against the wall after it. So it could only be longer at
+// the cost of a neighbor that's at least as important.
 proof fn delayed_is_no_shorter(
   other: [Span],
   before: [Span],

@@ -33,7 +33,7 @@ test "a span grows at its start when neighbors may only be pushed earlier" {
   expect apply(conference, :lengthen(3, by: 21), :earlier) == :no_room(:lengthen(3, by: 20))
 }
 
-test "a push from later in the day trims a flexible pin, and leaves its start alone" {
+test "a push from later in the day cuts a flexible pin, and leaves its start alone" {
   expect revised(conference, :lengthen(5, by: 25), :earlier).effects[3..]
     == [:untouched, :adjusted(0, -15), :adjusted(-25, 25)]
 }
