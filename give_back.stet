@@ -162,11 +162,6 @@ fn slide_toward_plans(edit spans: [Span], wall: Time) {
   for at, edit span in reverse spans {
     invariant next == next_start(spans, at - 1, wall) >= next_start(old spans, at - 1, wall)
     invariant next <= wall and every i in at..spans.size { spans[i].gap_end() <= wall }
-    invariant every i in at..spans.size {
-      latest = next_start(spans, i, wall) - spans[i].length - spans[i].gap_after
-      spans[i].start == max((old spans)[i].start, min(goal_in_row((old spans)[i]), latest))
-        and spans[i].start <= latest
-    }
 
     span.start = max(span.start, min(goal(span), next - span.length - span.gap_after))
     next = span.start

@@ -23,6 +23,7 @@ pub fn regain(edit spans: [Span], wall: Time, site: Site) {
   var free = FreeTime.new(spans, wall)
   order = turns(spans, site)
   for done, i in order {
+    // The free time that's left always matches the lengths so far.
     invariant has_grown(old spans, spans, site) and accounts_for(free.amounts, spans, wall)
     invariant every k in done..order.size { spans[order[k]] == (old spans)[order[k]] }
 

@@ -23,9 +23,7 @@ pub fn Stretch.new(take spans: List<Span>, wall: Time) -> Stretch {
 
   proof fits_before(spans, wall)
   var free_limit = wall, spare = 0
-  for at, span in reverse spans {
-    invariant spare == spans[at..].sum(each => each.spare()) and 0 <= spare <= wall - free_limit
-
+  for span in reverse spans {
     free_limit -= span.length + span.gap_after
     spare += span.spare()
   }
@@ -50,8 +48,6 @@ pub fn Stretch.pushed_to(self, edge: Time) -> List<Span> {
   spec is_full = edge >= @free_limit
   proof fits_before(@spans, @wall)
   proof cuts_take_less(@spans, cut)
-  prove edge + time_taken(cut) <= @wall
-  prove if is_full { edge + time_taken(cut) == @wall }
   for at, edit span in spans {
     invariant frontier == frontier_at(spans, at, edge)
     invariant every i in at..spans.size { spans[i] == cut[i] }

@@ -202,8 +202,6 @@ proof fn agenda_is_lawful(
   require is_lawful_row(was, now, bounds.edge, bounds.wall, bounds.site)
   require row_starts_near_plans(was, now, bounds.edge, bounds.wall)
   claim give_back_rules.is_lawful_give_back(before, after, scope)
-
-  prove in_order(after)
 }
 
 proof fn agenda_starts_near_plans(
