@@ -7,7 +7,7 @@ import ./row { in_order }
 import ./slot { Slot }
 import ./span { Plan, Span, Time }
 
-pub inline fn insert(spans: [Span], index: Size, span: Span, direction: Direction) -> Outcome {
+pub fn insert(spans: [Span], index: Size, span: Span, direction: Direction) -> Outcome {
   proved require index <= spans.size and in_order(spans)
 
   crowded = with_inserted(spans, index, span)
@@ -20,7 +20,7 @@ pub inline fn insert(spans: [Span], index: Size, span: Span, direction: Directio
   :fits(revision)
 }
 
-pub inline fn move(spans: [Span], index: Size, by: Int, direction: Direction) -> Outcome {
+pub fn move(spans: [Span], index: Size, by: Int, direction: Direction) -> Outcome {
   proved require index < spans.size and in_order(spans)
 
   slot = Slot.new(spans, index, direction)
@@ -29,7 +29,7 @@ pub inline fn move(spans: [Span], index: Size, by: Int, direction: Direction) ->
   :fits(fill(slot, moved(slot.span(), by)))
 }
 
-pub inline fn lengthen(spans: [Span], index: Size, by: Time, direction: Direction) -> Outcome {
+pub fn lengthen(spans: [Span], index: Size, by: Time, direction: Direction) -> Outcome {
   proved require index < spans.size and in_order(spans)
 
   slot = Slot.new(spans, index, direction)
@@ -38,7 +38,7 @@ pub inline fn lengthen(spans: [Span], index: Size, by: Time, direction: Directio
   :fits(fill(slot, slot.grown(by)))
 }
 
-pub inline fn delay(spans: [Span], index: Size, by: Time, direction: Direction) -> Outcome {
+pub fn delay(spans: [Span], index: Size, by: Time, direction: Direction) -> Outcome {
   proved require index < spans.size and in_order(spans)
 
   slot = Slot.new(spans, index, direction)
